@@ -1,0 +1,16 @@
+# Notes
+
+## Open questions
+- **Can roots get shallower?** The spec only has them grow, and none of its five flows could account for the water in soil that they left. So a root depth that shrinks is refused.
+- **What limits the equipment?** It's taken to be one figure: the most that it can put into the soil in a day, on any day. There are no rest days, smallest run or losses on the way.
+- **How much should a watering be?** It refills the root zone, but stops short where later rain or the season's end would leave the rest unused. So the weather is trusted to its last day, and a season may end with the soil at its limit.
+
+## Rules that must always hold
+1. Water is never invented or lost. Rain, irrigation, use, drainage and newly reached soil explain every change in storage, exactly, for each day and for the season.
+2. The root zone never holds less than nothing or more than its capacity, and only a full one drains.
+3. My crop is watered in time. If any schedule that my equipment can run would keep a day within the allowable depletion, this one does.
+4. Every day that falls short is named in the report, and no other.
+5. I'm never told to apply more in a day than my equipment can.
+6. I'm never told to waste water. No schedule that protects the crop as well uses less.
+
+## Other rules

@@ -1,0 +1,66 @@
+// Decides when to irrigate, and how much.
+//
+// Waiting for the soil to reach its limit is too late if the days ahead use more than the equipment
+// can supply. So the season is first worked through backward, to find what each day has to leave
+// in the tank for those that follow.
+import ./season { Season }
+import ./tank { Day, Entry }
+import ./water { Water }
+
+// Whether `entries` is one way to get through the season with this equipment: it has every day,
+// each opens with what the one before left, and none gets more than `max_irrigation`.
+pub spec fn is_feasible(entries: [Entry], season: Season, max_irrigation: Water) -> Bool {
+  entries.size == season.days.size and every i in 0..entries.size {
+    entries[i].day == season.days[i]
+      and entries[i].opening == stored_before(entries, i, season)
+      and entries[i].irrigation <= max_irrigation
+  }
+}
+
+spec fn stored_before(entries: [Entry], i: Int, season: Season) -> Water {
+  if 0 < i <= entries.size { entries[i - 1].closing } else { season.opening }
+}
+
+pub fn plan(season: Season, max_irrigation: Water) -> List<Entry> {
+  claim is_feasible(result, season, max_irrigation)
+
+  triggers = reserves(season.days, max_irrigation)
+  targets = reserves(season.days, 0)
+  var entries = List<Entry>(), stored = season.opening
+  for i, day in season.days {
+    irrigation = irrigation_for(day, stored, triggers[i], targets[i], max_irrigation)
+    entry = day.run(stored, irrigation)
+    entries.push(entry)
+    stored = entry.closing
+  }
+
+  entries
+}
+
+// Below `trigger`, watering can't be put off for another day. Above `target`, more water would
+// only drain or be left over.
+fn irrigation_for(
+  day: Day,
+  opening: Water,
+  trigger: Water,
+  target: Water,
+  max_irrigation: Water,
+) -> Water {
+  require trigger <= target
+
+  unwatered = opening + day.net_gain()
+  if unwatered < trigger { min(target - unwatered, max_irrigation) } else { 0 }
+}
+
+// For each day, the least that it can end with so that no day from then on falls short, if each
+// later day gets `daily_irrigation`. Where even a full tank isn't enough, it's a full tank.
+fn reserves(days: [Day], daily_irrigation: Water) -> List<Water> {
+  var levels = days.map(day => day.safe_level())
+  for next in reverse 1..days.size {
+    day = days[next - 1]
+    needed = levels[next] - days[next].net_gain() - daily_irrigation
+    levels[next - 1] = max(day.safe_level(), min(needed, day.capacity))
+  }
+
+  levels
+}

@@ -1,0 +1,102 @@
+import time
+import ./water { Millimeters }
+
+const date = time.Date { year: 2027, month: 5, day: 1 }
+
+// A season for a tank of 50 mm that starts full, and may lose 20. Each pair is rain and demand.
+fn season_of(weather: [(Water, Water)]) -> Season {
+  days = weather.map(((rain, demand)) => {
+    Day { date, capacity: 50, allowable_depletion: 20, new_soil_water: 0, rain, demand }
+  })
+
+  Season { opening: 50, days }
+}
+
+fn dry_season(demands: [Water]) -> Season { season_of(demands.map(demand => (Water(0), demand))) }
+
+fn irrigations(entries: [Entry]) -> List<Water> { entries.map(entry => entry.irrigation) }
+fn shortfalls(entries: [Entry]) -> List<Millimeters> { entries.map(entry => entry.shortfall()) }
+
+test "a season with no days has no entries" { expect plan(dry_season([]), 10).is_empty() }
+
+test "waits until the limit would be passed, and then refills" {
+  entries = plan(dry_season([10, 10, 10, 10, 10, 10, 10, 10]), 100)
+  expect irrigations(entries) == [0, 0, 30, 0, 0, 30, 0, 0]
+}
+
+test "leaves room for coming rain" {
+  entries = plan(season_of([(0, 20), (0, 5), (0, 5), (60, 0), (0, 20)]), 100)
+  expect irrigations(entries) == [0, 10, 0, 0, 0]
+}
+
+test "the last watering only has to last the season" {
+  expect irrigations(plan(dry_season([20, 3, 3]), 100)) == [0, 6, 0]
+}
+
+test "waters ahead of a hot spell that the equipment couldn't match" {
+  entries = plan(dry_season([5, 5, 5, 12, 12]), 5)
+  expect irrigations(entries) == [0, 5, 5, 5, 4]
+  expect shortfalls(entries) == [0, 0, 0, 0, 0]
+}
+
+test "meets a hopeless hot spell with a full tank, and catches up afterward" {
+  entries = plan(dry_season([5, 20, 20, 1, 1, 1]), 5)
+  expect irrigations(entries) == [5, 5, 5, 5, 5, 3]
+  expect shortfalls(entries) == [0, 0, 10, 6, 2, 0]
+}
+
+// These are whole hundredths of a millimeter, and so few that every schedule can be tried.
+type Few = Int where 0 <= it <= 3
+type Several = Int where 0 <= it <= 7
+data SmallDay { safe_level: Few, allowable: Several, new_soil: Few, rain: Few, demand: Several }
+type SmallDays = List<SmallDay> where it.size <= 5
+
+// A plain model of the tank, which gives each day's shortfall under a schedule.
+fn model_shortfalls(opening: Int, days: [SmallDay], schedule: [Int]) -> List<Int> {
+  var level = opening, missing = List<Int>()
+  for i, day in days {
+    level += day.new_soil + day.rain + schedule[i] - day.demand
+    missing.push(max(day.safe_level - level, 0))
+    level = level.clamp(0, day.safe_level + day.allowable)
+  }
+
+  missing
+}
+
+fn all_schedules(day_count: Int, limit: Int) -> List<List<Int>> {
+  if day_count == 0 { return [[]] }
+  var schedules = List<List<Int>>()
+  for shorter in all_schedules(day_count - 1, limit) {
+    for amount in 0..=limit { schedules.push(shorter + [amount]) }
+  }
+
+  schedules
+}
+
+test "no other schedule does better on any day, or as well with less water" (
+  opening: Several,
+  small_days: SmallDays,
+  limit: Few,
+) {
+  days = small_days.map(day => Day {
+    date,
+    capacity: Water.units(day.safe_level + day.allowable),
+    allowable_depletion: Water.units(day.allowable),
+    new_soil_water: Water.units(day.new_soil),
+    rain: Water.units(day.rain),
+    demand: Water.units(day.demand),
+  })
+
+  entries = plan(Season { opening: Water.units(opening), days }, Water.units(limit))
+  planned = entries.map(entry => entry.irrigation.units)
+  missing = model_shortfalls(opening, small_days, planned)
+  expect entries.map(entry => entry.shortfall().units) == missing
+
+  schedules = all_schedules(days.size, limit)
+  expect schedules.has(planned)
+  for other in schedules {
+    other_missing = model_shortfalls(opening, small_days, other)
+    for i in 0..days.size { expect missing[i] <= other_missing[i] }
+    if other_missing == missing { expect planned.sum() <= other.sum() }
+  }
+}

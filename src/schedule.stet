@@ -3,6 +3,8 @@
 // Waiting for the soil to reach its limit is too late if the days ahead use more than the equipment
 // can supply. So the season is first worked through backward, to find what each day has to leave
 // in the tank for those that follow.
+part schedule_proofs
+
 import ./season { Season }
 import ./tank { Day, Entry }
 import ./water { Water }
@@ -23,6 +25,7 @@ spec fn stored_before(entries: [Entry], i: Int, season: Season) -> Water {
 
 pub fn plan(season: Season, max_irrigation: Water) -> List<Entry> {
   claim is_feasible(result, season, max_irrigation)
+  claim every i in 0..result.size { follows_reserves(result[i], season.days, i, max_irrigation) }
 
   triggers = reserves(season.days, max_irrigation)
   targets = reserves(season.days, 0)
@@ -55,8 +58,15 @@ fn irrigation_for(
 // For each day, the least that it can end with so that no day from then on falls short, if each
 // later day gets `daily_irrigation`. Where even a full tank isn't enough, it's a full tank.
 fn reserves(days: [Day], daily_irrigation: Water) -> List<Water> {
+  claim result.size == days.size
+  claim every i in 0..days.size { result[i] == reserve(days, i, daily_irrigation) }
+
   var levels = days.map(day => day.safe_level())
   for next in reverse 1..days.size {
+    invariant every i in max(next - 1, 0)..days.size {
+      levels[i] == reserve(days, i, daily_irrigation)
+    }
+
     day = days[next - 1]
     needed = levels[next] - days[next].net_gain() - daily_irrigation
     levels[next - 1] = max(day.safe_level(), min(needed, day.capacity))

@@ -1,0 +1,58 @@
+// Compares the plan with a rival: any other way to water the same season with the same equipment.
+part of schedule
+
+// No rival leaves any day less short. So a day only falls short if nothing could have saved it.
+pub proof fn no_rival_protects_better(
+  season: Season,
+  max_irrigation: Water,
+  rival: [Entry],
+  i: Int,
+) {
+  require is_feasible(rival, season, max_irrigation), 0 <= i < season.days.size
+  claim plan(season, max_irrigation)[i].shortfall() <= rival[i].shortfall()
+
+  keeps_up(season, max_irrigation, plan(season, max_irrigation), rival, i)
+}
+
+// What day i has to end with, if each later day gets `daily_irrigation`.
+spec fn reserve(days: [Day], i: Int, daily_irrigation: Water) -> Water {
+  claim if 0 <= i < days.size { days[i].safe_level() <= result <= days[i].capacity }
+  decreases days.size - i
+
+  day = days.get(i) else return 0
+  next = days.get(i + 1) else return day.safe_level()
+  needed = reserve(days, i + 1, daily_irrigation) - next.net_gain() - daily_irrigation
+  max(day.safe_level(), min(needed, day.capacity))
+}
+
+spec fn follows_reserves(entry: Entry, days: [Day], i: Int, max_irrigation: Water) -> Bool {
+  unwatered = entry.opening + entry.day.net_gain()
+  if unwatered < reserve(days, i, max_irrigation) {
+    entry.irrigation == min(reserve(days, i, 0) - unwatered, max_irrigation)
+  } else {
+    entry.irrigation == 0
+  }
+}
+
+spec fn is_plan(entries: [Entry], season: Season, max_irrigation: Water) -> Bool {
+  is_feasible(entries, season, max_irrigation)
+    and every i in 0..entries.size { follows_reserves(entries[i], season.days, i, max_irrigation) }
+}
+
+proof fn irrigation_lowers_reserve(days: [Day], i: Int, max_irrigation: Water) {
+  claim reserve(days, i, max_irrigation) <= reserve(days, i, 0)
+  decreases days.size - i
+
+  if 0 <= i < days.size { irrigation_lowers_reserve(days, i + 1, max_irrigation) }
+}
+
+// After each day, the plan either has its reserve, or has as much as any rival.
+proof fn keeps_up(season: Season, max_irrigation: Water, planned: [Entry], rival: [Entry], i: Int) {
+  require is_plan(planned, season, max_irrigation), is_feasible(rival, season, max_irrigation)
+  require 0 <= i < season.days.size
+  claim planned[i].closing >= min(reserve(season.days, i, max_irrigation), rival[i].closing)
+  claim planned[i].shortfall() <= rival[i].shortfall()
+
+  if i > 0 { keeps_up(season, max_irrigation, planned, rival, i - 1) }
+  irrigation_lowers_reserve(season.days, i, max_irrigation)
+}

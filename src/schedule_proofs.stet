@@ -14,6 +14,26 @@ pub proof fn no_rival_protects_better(
   keeps_up(season, max_irrigation, plan(season, max_irrigation), rival, i)
 }
 
+// A rival that protects the crop as well on every day uses at least as much water.
+pub proof fn no_rival_uses_less(season: Season, max_irrigation: Water, rival: [Entry]) {
+  require is_feasible(rival, season, max_irrigation)
+  require protects_as_well(rival, plan(season, max_irrigation))
+  claim applied(plan(season, max_irrigation)) <= applied(rival)
+
+  planned = plan(season, max_irrigation)
+  if planned.size > 0 {
+    spends_no_more(season, max_irrigation, planned, rival, planned.size - 1)
+    rival_needs_reserve(season, max_irrigation, planned, rival, planned.size - 1)
+  }
+}
+
+spec fn protects_as_well(rival: [Entry], planned: [Entry]) -> Bool {
+  rival.size == planned.size
+    and every i in 0..rival.size { rival[i].shortfall() <= planned[i].shortfall() }
+}
+
+spec fn applied(entries: [Entry]) -> Int { entries.sum(entry => entry.irrigation.units) }
+
 // What day i has to end with, if each later day gets `daily_irrigation`.
 spec fn reserve(days: [Day], i: Int, daily_irrigation: Water) -> Water {
   claim if 0 <= i < days.size { days[i].safe_level() <= result <= days[i].capacity }
@@ -55,4 +75,51 @@ proof fn keeps_up(season: Season, max_irrigation: Water, planned: [Entry], rival
 
   if i > 0 { keeps_up(season, max_irrigation, planned, rival, i - 1) }
   irrigation_lowers_reserve(season.days, i, max_irrigation)
+}
+
+// A rival that fell below both the reserve and the plan would be shorter on some later day.
+proof fn rival_needs_reserve(
+  season: Season,
+  max_irrigation: Water,
+  planned: [Entry],
+  rival: [Entry],
+  i: Int,
+) {
+  require is_plan(planned, season, max_irrigation), is_feasible(rival, season, max_irrigation)
+  require protects_as_well(rival, planned), 0 <= i < season.days.size
+  claim rival[i].closing >= min(reserve(season.days, i, max_irrigation), planned[i].closing)
+  decreases season.days.size - i
+
+  if i + 1 < season.days.size {
+    rival_needs_reserve(season, max_irrigation, planned, rival, i + 1)
+    irrigation_lowers_reserve(season.days, i + 1, max_irrigation)
+  }
+}
+
+// The part of what day i leaves in the tank that the crop is going to need.
+spec fn useful_stock(entry: Entry, days: [Day], i: Int) -> Int {
+  min(entry.closing, reserve(days, i, 0)).units
+}
+
+// If the plan has applied more than a rival so far, the difference is still in the tank, and
+// useful.
+proof fn spends_no_more(
+  season: Season,
+  max_irrigation: Water,
+  planned: [Entry],
+  rival: [Entry],
+  i: Int,
+) {
+  require is_plan(planned, season, max_irrigation), is_feasible(rival, season, max_irrigation)
+  require protects_as_well(rival, planned), 0 <= i < season.days.size
+  claim applied(planned[..i + 1]) - useful_stock(planned[i], season.days, i)
+    <= applied(rival[..i + 1]) - useful_stock(rival[i], season.days, i)
+
+  if i > 0 {
+    spends_no_more(season, max_irrigation, planned, rival, i - 1)
+    rival_needs_reserve(season, max_irrigation, planned, rival, i - 1)
+  }
+
+  irrigation_lowers_reserve(season.days, i, max_irrigation)
+  keeps_up(season, max_irrigation, planned, rival, i)
 }

@@ -1,0 +1,23 @@
+// Rain and crop use, for an unbroken run of days.
+import time
+import ./water { Water }
+
+pub data Reading { date: time.Date, rain: Water, demand: Water }
+
+pub type Weather { pub readonly readings: List<Reading> }
+  // A day that was missed or repeated would have its water lost or counted twice.
+  claim every i in 1..@readings.size {
+    time.days_between(@readings[i - 1].date, @readings[i].date) == 1
+  }
+
+pub data NotNextDay { previous: time.Date, found: time.Date }
+
+pub fn Weather.new() -> Weather { Weather { readings: [] } }
+
+pub fn Weather.add(edit self, reading: Reading) {
+  if @readings.last() is some(last) and time.days_between(last.date, reading.date) != 1 {
+    fail NotNextDay { previous: last.date, found: reading.date }
+  }
+
+  @readings.push(reading)
+}

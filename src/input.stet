@@ -1,0 +1,47 @@
+// Reads the grower's two CSV files. Columns are found by name, and any others are ignored.
+import csv
+import time
+import ./roots { Roots }
+import ./soil { Depth }
+import ./water { Water }
+import ./weather { Reading, Weather }
+
+data RootsRow { date: time.Date, root_depth_mm: Depth }
+RootsRow is csv.Csv
+
+data WeatherRow { date: time.Date, rain_mm: Water, use_mm: Water }
+WeatherRow is csv.Csv
+
+// A row that is fine by itself, but can't follow the one before.
+pub data Misplaced { line: Int, reason: Text }
+
+Misplaced is Shown {
+  fn text(self) -> Text { "{@reason}, on line {@line}" }
+}
+
+const trimmed = csv.RecordOptions { trim_cells: true }
+
+pub fn parse_roots(text: Str) -> Roots {
+  var parsed = Roots(), reader = csv.named_reader(text, ',')
+  while reader.next() {
+    row = reader.decode<RootsRow>(trimmed)
+    parsed.add(row.date, row.root_depth_mm) catch problem {
+      fail Misplaced { line: reader.line, reason: problem.message }
+    }
+  }
+
+  parsed
+}
+
+pub fn parse_weather(text: Str) -> Weather {
+  var parsed = Weather(), reader = csv.named_reader(text, ',')
+  while reader.next() {
+    row = reader.decode<WeatherRow>(trimmed)
+    parsed.add(Reading { date: row.date, rain: row.rain_mm, demand: row.use_mm }) catch gap {
+      reason = "expected the day after {gap.previous}, but found {gap.found}"
+      fail Misplaced { line: reader.line, reason }
+    }
+  }
+
+  parsed
+}

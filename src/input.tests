@@ -1,0 +1,47 @@
+fn weather_error(rows: Str, header: Str = "date,rain_mm,use_mm") -> Text {
+  _ = parse_weather("{header}\n{rows}") catch e { return "{e}" }
+  "accepted"
+}
+
+fn roots_error(rows: Str) -> Text {
+  _ = parse_roots("date,root_depth_mm\n{rows}") catch e { return "{e}" }
+  "accepted"
+}
+
+test "reads a spreadsheet's export, with its columns in any order" {
+  text = "\u{feff}use_mm, note, date, rain_mm\r\n4.250,\"hot, dry\", 2028-02-28, 0\r\n\r\n3,,2028-02-29,1.5"
+  readings = parse_weather(text).readings
+  expect readings.map(day => "{day.date} {day.rain} {day.demand}")
+    == ["2028-02-28 0.00 4.25", "2028-02-29 1.50 3.00"]
+}
+
+test "reads root depths" {
+  parsed = parse_roots("date,root_depth_mm\n2027-12-31,100\n2028-01-02,200\n")
+  expect parsed.depth_on(time.Date { year: 2028, month: 1, day: 1 }) == 150
+}
+
+test "an amount is never guessed or rounded" {
+  expect weather_error("2027-05-01,-1,2") == "rain_mm: must be 0 to 1000000000, on line 2"
+  expect weather_error("2027-05-01,0,1000000000.01") == "use_mm: must be 0 to 1000000000, on line 2"
+  expect weather_error("2027-05-01,,2")
+    == "rain_mm: is empty, but must be a number with at most 2 decimal places, on line 2"
+  expect weather_error("2027-05-01,0,2.345")
+    == "use_mm: must be a number with at most 2 decimal places, on line 2"
+  expect roots_error("2027-05-01,0.3") == "root_depth_mm: must be a whole number, on line 2"
+}
+
+test "a malformed row is refused" {
+  expect weather_error("2027-02-29,0,2") == "date: must be a date, such as 2026-01-02, on line 2"
+  expect weather_error("2027-05-01,0,2,5")
+    == "a row has a different number of cells than the header, on line 2"
+  expect weather_error("2027-05-01,0,2", header: "date,rain,use_mm")
+    == "rain_mm: there's no column with this name (no field matches 'rain'), on line 2"
+}
+
+test "a row that can't follow the one before is named by its line" {
+  expect weather_error("2027-05-01,0,2\n\n2027-05-03,0,2")
+    == "expected the day after 2027-05-01, but found 2027-05-03, on line 4"
+  expect roots_error("2027-05-01,200\n2027-05-01,200")
+    == "each date has to be later than the one before, on line 3"
+  expect roots_error("2027-05-01,200\n2027-05-09,150") == "the roots can't get shallower, on line 3"
+}

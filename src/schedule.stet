@@ -19,7 +19,7 @@ pub spec fn is_feasible(entries: [Entry], season: Season, max_irrigation: Water)
   }
 }
 
-spec fn stored_before(entries: [Entry], i: Int, season: Season) -> Water {
+pub spec fn stored_before(entries: [Entry], i: Int, season: Season) -> Water {
   if 0 < i <= entries.size { entries[i - 1].closing } else { season.opening }
 }
 

@@ -19,6 +19,7 @@ data Options {
   deep_moisture: Percent,  // how full the soil below the roots is
   allowable_depletion: Percent,  // the share of capacity that can be spent before the crop suffers
   max_irrigation: Water,  // the most that the equipment can apply in a day
+  daily: Bool,  // print each day's water balance as CSV, in place of the report
 }
 
 Options is cli.Cli {
@@ -81,7 +82,12 @@ fn main() -> u8 {
   options = cli.read<Options>("rootzone") catch e { return cli.report(e) }
   season = load_season(options) catch e { return stop(:bad_input, "{e.file}: {e.reason}") }
   entries = schedule.plan(season, options.max_irrigation)
-  output = report.summary(entries, Balance(season, entries))
+  output = if options.daily {
+    report.ledger(entries)
+  } else {
+    report.summary(entries, Balance(season, entries))
+  }
+
   io.with_stdout(add => add(output)) catch e {
     return stop(:output_lost, "the output is incomplete: {e}")
   }

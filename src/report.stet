@@ -1,4 +1,6 @@
 // What the grower reads.
+import csv
+import time
 import unicode
 import ./balance { Balance }
 import ./tank { Entry }
@@ -59,4 +61,51 @@ fn section(title: Str, unit: Str, rows: [Row]) -> Text {
   var cells: List<List<Text>> = [[title, unit]]
   for row in rows { cells.push([row.label, "{row.amount}"]) }
   unicode.format_table(cells, [:left, :right])
+}
+
+data LedgerRow {
+  date: time.Date,
+  capacity_mm: Millimeters,
+  start_mm: Millimeters,
+  rain_mm: Millimeters,
+  irrigation_mm: Millimeters,
+  new_soil_mm: Millimeters,
+  used_mm: Millimeters,
+  drainage_mm: Millimeters,
+  end_mm: Millimeters,
+  depletion_mm: Millimeters,
+  allowable_mm: Millimeters,
+  short_mm: Millimeters,
+}
+
+LedgerRow is csv.Csv
+
+// Every day's flows, as CSV.
+pub fn ledger(entries: [Entry]) -> Text {
+  var writer = csv.Writer.for_programs(',', line_ending: :lf)
+  writer.write_header<LedgerRow>()
+  for entry in entries {
+    writer.write_record(ledger_row(entry)) catch _ {
+      panic("dates and decimals can always be written")
+    }
+  }
+
+  writer.take_text()
+}
+
+fn ledger_row(entry: Entry) -> LedgerRow {
+  LedgerRow {
+    date: entry.day.date,
+    capacity_mm: entry.day.capacity,
+    start_mm: entry.opening,
+    rain_mm: entry.day.rain,
+    irrigation_mm: entry.irrigation,
+    new_soil_mm: entry.day.new_soil_water,
+    used_mm: entry.used,
+    drainage_mm: entry.drained,
+    end_mm: entry.closing,
+    depletion_mm: entry.depletion(),
+    allowable_mm: entry.day.allowable_depletion,
+    short_mm: entry.shortfall(),
+  }
 }

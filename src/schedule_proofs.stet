@@ -23,7 +23,6 @@ pub proof fn no_rival_uses_less(season: Season, max_irrigation: Water, rival: [E
   planned = plan(season, max_irrigation)
   if planned.size > 0 {
     spends_no_more(season, max_irrigation, planned, rival, planned.size - 1)
-    rival_needs_reserve(season, max_irrigation, planned, rival, planned.size - 1)
   }
 }
 
@@ -74,7 +73,6 @@ proof fn keeps_up(season: Season, max_irrigation: Water, planned: [Entry], rival
   claim planned[i].shortfall() <= rival[i].shortfall()
 
   if i > 0 { keeps_up(season, max_irrigation, planned, rival, i - 1) }
-  irrigation_lowers_reserve(season.days, i, max_irrigation)
 }
 
 // A rival that fell below both the reserve and the plan would be shorter on some later day.
@@ -92,7 +90,6 @@ proof fn rival_needs_reserve(
 
   if i + 1 < season.days.size {
     rival_needs_reserve(season, max_irrigation, planned, rival, i + 1)
-    irrigation_lowers_reserve(season.days, i + 1, max_irrigation)
   }
 }
 

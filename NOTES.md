@@ -14,3 +14,10 @@
 6. I'm never told to waste water. No schedule that protects the crop as well uses less.
 
 ## Other rules
+- Weather that begins after the first root date starts from the depth that the roots have by then. All of that depth is at `--start-moisture`, so the first day has no newly reached soil.
+- Deep soil keeps its moisture all season. Drainage doesn't wet it.
+- A root depth of 0 is allowed. That tank holds nothing, so only the same day's rain and irrigation can meet the crop's use.
+- Crop use doesn't slow under stress. The crop takes the given amount until the tank is empty, and "Crop use" in the report is what it really took.
+- Use that went unmet counts in that day's shortfall, but isn't owed on later days.
+- Files are UTF-8, with commas. Blank lines and spaces around a cell are ignored, and an empty cell is refused, not read as 0.
+- Only the first mistake in the input is reported, and then no schedule is printed.

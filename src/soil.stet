@@ -38,6 +38,11 @@ pub fn Soil.water_between(self, from: Depth, to: Depth) -> Water {
   // New soil never brings more than it can hold.
   claim result <= @capacity(to) - @capacity(from)
 
+  // It's as moist as the deep soil, to less than 0.01 mm.
+  claim (result.units - 1) * 100
+    < (@capacity(to) - @capacity(from)).units * @deep_moisture
+    < (result.units + 1) * 100
+
   share(@capacity(to), @deep_moisture) - share(@capacity(from), @deep_moisture)
 }
 
@@ -46,4 +51,16 @@ pub proof fn layers_add_up(soil: Soil, top: Depth, middle: Depth, bottom: Depth)
   require top <= middle <= bottom
   claim soil.water_between(top, middle) + soil.water_between(middle, bottom)
     == soil.water_between(top, bottom)
+}
+
+// However far the roots grow, what they find is less than 0.02 mm from what the grower's figures
+// give with no rounding at all.
+pub proof fn finds_what_is_there(soil: Soil, from: Depth, to: Depth) {
+  require from <= to
+  claim is_close_to_layer(soil.water_between(from, to).units, soil, to - from)
+}
+
+// Millimeters times millimeters per meter times percent gives thousandths of a hundredth.
+pub spec fn is_close_to_layer(hundredths: Int, soil: Soil, thickness: Int) -> Bool {
+  (hundredths - 2) * 1000 < thickness * soil.holds * soil.deep_moisture < (hundredths + 2) * 1000
 }

@@ -13,3 +13,8 @@ test "growing a millimeter at a time loses nothing to rounding" {
   for depth in 0..1000 { found += loam.water_between(depth, depth + 1) }
   expect found == 101.50
 }
+
+test "dry deep soil brings nothing, and full deep soil brings all that it can hold" {
+  expect Soil { ..loam, deep_moisture: 0 }.water_between(200, 400) == 0
+  expect Soil { ..loam, deep_moisture: 100 }.water_between(200, 400) == 29
+}

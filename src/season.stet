@@ -1,7 +1,7 @@
 // The run of days that a schedule is made for.
 import time
-import ./roots { Roots }
-import ./soil { Soil, share }
+import ./roots { Roots, never_shrinks }
+import ./soil { Soil, is_close_to_layer, finds_what_is_there, share }
 import ./tank { Day }
 import ./water { Water }
 import ./weather { Weather }
@@ -10,8 +10,30 @@ pub data Season { opening: Water, days: List<Day> }
 
 pub type Problem = no_weather | no_root_depth(time.Date)
 
+// Whether the opening store, and each day's tank, are what the grower's figures say.
+pub spec fn follows_figures(season: Season, soil: Soil, roots: Roots) -> Bool {
+  season.days.size > 0
+    and season.opening == share(season.days[0].capacity, soil.start_moisture)
+    and every i in 0..season.days.size { tank_follows_figures(season.days, i, soil, roots) }
+}
+
+// The first day is its own yesterday, so it reaches no new soil.
+spec fn tank_follows_figures(days: [Day], i: Int, soil: Soil, roots: Roots) -> Bool {
+  day = days.get(i) else return false
+  depth = roots.depth_on(day.date) else return false
+  yesterday = roots.depth_on(days[max(i - 1, 0)].date) else return false
+  day.capacity == soil.capacity(depth)
+    and day.allowable_depletion == share(day.capacity, soil.allowable_depletion)
+    and yesterday <= depth
+    and day.new_soil_water == soil.water_between(yesterday, depth)
+}
+
 // The season is as long as the weather.
 pub fn Season.new(soil: Soil, roots: Roots, weather: Weather) -> Season {
+  claim never panics
+  claim succeeds
+    == (weather.readings.first() is some(reading) and roots.depth_on(reading.date) is not none)
+
   // Each day's weather is passed on as it was given.
   claim if succeeds {
     result.days.size == weather.readings.size and every i, day in result.days {
@@ -20,10 +42,18 @@ pub fn Season.new(soil: Soil, roots: Roots, weather: Weather) -> Season {
     }
   }
 
+  claim if succeeds { follows_figures(result, soil, roots) }
+
   first = weather.readings.first() else fail Problem.no_weather
   start_depth = roots.depth_on(first.date) else fail Problem.no_root_depth(first.date)
   var days = List<Day>(), reached = start_depth
-  for reading in weather.readings {
+  for at, reading in weather.readings {
+    invariant days.size == at
+    invariant roots.depth_on(weather.readings[max(at - 1, 0)].date) == reached
+    invariant every i in 0..at { tank_follows_figures(days, i, soil, roots) }
+
+    proof never_shrinks(roots, weather.readings[max(at - 1, 0)].date, reading.date)
+
     depth = roots.depth_on(reading.date) else panic("an earlier day had a root depth")
     capacity = soil.capacity(depth)
     days.push(Day {
@@ -39,4 +69,36 @@ pub fn Season.new(soil: Soil, roots: Roots, weather: Weather) -> Season {
   }
 
   Season { opening: share(soil.capacity(start_depth), soil.start_moisture), days }
+}
+
+// The books only take from the soil what it had. By any day, all that it has brought is the deep
+// moisture of the layer that the roots have grown through, so rounding never builds up. With the
+// opening store, that's no more than the soil within their reach could hold.
+pub proof fn soil_gives_what_it_had(season: Season, soil: Soil, roots: Roots, i: Int) {
+  require follows_figures(season, soil, roots), 0 <= i < season.days.size
+  claim season.opening.units + found_by(season, i) <= season.days[i].capacity.units
+  claim roots.depth_on(season.days[0].date) is some(top)
+    and roots.depth_on(season.days[i].date) is some(bottom)
+    and is_close_to_layer(found_by(season, i), soil, bottom - top)
+
+  days_add_up(season, soil, roots, i)
+  if roots.depth_on(season.days[0].date) is some(top)
+      and roots.depth_on(season.days[i].date) is some(bottom) {
+    finds_what_is_there(soil, top, bottom)
+  }
+}
+
+// The hundredths of a millimeter that newly reached soil has brought by the end of day i.
+spec fn found_by(season: Season, i: Int) -> Int {
+  season.days.first_items(i + 1).sum(day => day.new_soil_water.units)
+}
+
+proof fn days_add_up(season: Season, soil: Soil, roots: Roots, i: Int) {
+  require follows_figures(season, soil, roots), 0 <= i < season.days.size
+  claim roots.depth_on(season.days[0].date) is some(top)
+    and roots.depth_on(season.days[i].date) is some(bottom)
+    and top <= bottom
+    and found_by(season, i) == soil.water_between(top, bottom).units
+
+  if i > 0 { days_add_up(season, soil, roots, i - 1) }
 }

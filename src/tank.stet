@@ -53,6 +53,10 @@ pub fn Entry.depletion(self) -> Water { @day.capacity - @closing }
 pub fn Entry.shortfall(self) -> Millimeters {
   claim result >= 0
 
+  // It's what the day's water lacks, to meet the crop's use and still end within the limit.
+  spec supply = @opening + @day.new_soil_water + @day.rain + @irrigation
+  claim result == max(@day.demand + @day.capacity - @day.allowable_depletion - supply, 0)
+
   max(@day.safe_level() - @closing, 0) + (@day.demand - @used)
 }
 
@@ -60,4 +64,12 @@ pub fn Entry.falls_short(self) -> Bool {
   claim result == (@day.capacity - @closing > @day.allowable_depletion or @used < @day.demand)
 
   @shortfall() > 0
+}
+
+// The shortfall is exactly the extra water that would have saved the day. Schedules are compared
+// by it, so this says what it means without the formula.
+pub proof fn shortfall_would_save(entry: Entry, irrigation: Water) {
+  require irrigation >= entry.irrigation
+  claim entry.day.run(entry.opening, irrigation).falls_short()
+    == (irrigation - entry.irrigation < entry.shortfall())
 }

@@ -27,6 +27,9 @@ pub fn plan(season: Season, max_irrigation: Water) -> List<Entry> {
   claim is_feasible(result, season, max_irrigation)
   claim every i in 0..result.size { follows_reserves(result[i], season.days, i, max_irrigation) }
 
+  // Nothing drains on a day that's watered.
+  claim every entry in result { entry.irrigation == 0 or entry.drained == 0 }
+
   triggers = reserves(season.days, max_irrigation)
   targets = reserves(season.days, 0)
   var entries = List<Entry>(), stored = season.opening

@@ -73,11 +73,7 @@ fn all_schedules(day_count: Int, limit: Int) -> List<List<Int>> {
   schedules
 }
 
-test "no other schedule does better on any day, or as well with less water" (
-  opening: Several,
-  small_days: SmallDays,
-  limit: Few,
-) {
+fn plan_small(opening: Several, small_days: [SmallDay], limit: Few) -> List<Entry> {
   days = small_days.map(day => Day {
     date,
     capacity: Water.units(day.safe_level + day.allowable),
@@ -87,16 +83,44 @@ test "no other schedule does better on any day, or as well with less water" (
     demand: Water.units(day.demand),
   })
 
-  entries = plan(Season { opening: Water.units(opening), days }, Water.units(limit))
+  plan(Season { opening: Water.units(opening), days }, Water.units(limit))
+}
+
+test "no other schedule does better on any day, or as well with less water" (
+  opening: Several,
+  small_days: SmallDays,
+  limit: Few,
+) {
+  entries = plan_small(opening, small_days, limit)
   planned = entries.map(entry => entry.irrigation.units)
   missing = model_shortfalls(opening, small_days, planned)
   expect entries.map(entry => entry.shortfall().units) == missing
 
-  schedules = all_schedules(days.size, limit)
+  schedules = all_schedules(small_days.size, limit)
   expect schedules.has(planned)
   for other in schedules {
     other_missing = model_shortfalls(opening, small_days, other)
-    for i in 0..days.size { expect missing[i] <= other_missing[i] }
+    for i in 0..small_days.size { expect missing[i] <= other_missing[i] }
     if other_missing == missing { expect planned.sum() <= other.sum() }
+  }
+}
+
+test "a watering that's put off for a day leaves some day shorter" (
+  opening: Several,
+  small_days: SmallDays,
+  limit: Few,
+) {
+  planned = plan_small(opening, small_days, limit).map(entry => entry.irrigation.units)
+  missing = model_shortfalls(opening, small_days, planned)
+  for i, amount in planned {
+    if amount == 0 { continue }
+
+    // The best that can be done after skipping a day is to run flat out.
+    var delayed = copy planned
+    for later in i..delayed.size {
+      delayed[later] = if later == i { 0 } else { limit }
+    }
+
+    expect model_shortfalls(opening, small_days, delayed).sum() > missing.sum()
   }
 }

@@ -17,7 +17,7 @@ pub proof fn no_rival_protects_better(
 // A rival that protects the crop as well on every day uses at least as much water.
 pub proof fn no_rival_uses_less(season: Season, max_irrigation: Water, rival: [Entry]) {
   require is_feasible(rival, season, max_irrigation)
-  require protects_as_well(rival, plan(season, max_irrigation))
+  require protects_as_well(rival, plan(season, max_irrigation), from: 0)
   claim applied(plan(season, max_irrigation)) <= applied(rival)
 
   planned = plan(season, max_irrigation)
@@ -26,9 +26,40 @@ pub proof fn no_rival_uses_less(season: Season, max_irrigation: Water, rival: [E
   }
 }
 
-spec fn protects_as_well(rival: [Entry], planned: [Entry]) -> Bool {
+// No watering could have waited. A rival that begins that day with no more in the tank, and skips
+// it, ends up shorter on that day or a later one, whatever else it does.
+pub proof fn no_watering_can_wait(season: Season, max_irrigation: Water, rival: [Entry], i: Int) {
+  require is_feasible(rival, season, max_irrigation), 0 <= i < season.days.size
+  require plan(season, max_irrigation)[i].irrigation > 0
+  require rival[i].irrigation == 0, rival[i].opening <= plan(season, max_irrigation)[i].opening
+  claim not protects_as_well(rival, plan(season, max_irrigation), from: i)
+
+  planned = plan(season, max_irrigation)
+  if protects_as_well(rival, planned, from: i) {
+    rival_needs_reserve(season, max_irrigation, planned, rival, i)
+  }
+}
+
+// No watering is cut short to be made up later. If the equipment could have applied more on day i,
+// the next watering only comes after the tank has been full.
+pub proof fn no_watering_stops_short(season: Season, max_irrigation: Water, i: Int, later: Int) {
+  require 0 <= i < later < season.days.size
+  require 0 < plan(season, max_irrigation)[i].irrigation < max_irrigation
+  require plan(season, max_irrigation)[later].irrigation > 0
+  claim not is_never_full(plan(season, max_irrigation), i, later)
+
+  planned = plan(season, max_irrigation)
+  if is_never_full(planned, i, later) { coasts(season, max_irrigation, planned, i, later) }
+}
+
+spec fn is_never_full(entries: [Entry], from: Int, to: Int) -> Bool {
+  every i in max(from, 0)..min(to, entries.size) { entries[i].closing < entries[i].day.capacity }
+}
+
+// Whether no day, from day `from` on, is shorter for the rival.
+spec fn protects_as_well(rival: [Entry], planned: [Entry], from: Int) -> Bool {
   rival.size == planned.size
-    and every i in 0..rival.size { rival[i].shortfall() <= planned[i].shortfall() }
+    and every i in max(from, 0)..rival.size { rival[i].shortfall() <= planned[i].shortfall() }
 }
 
 spec fn applied(entries: [Entry]) -> Int { entries.sum(entry => entry.irrigation.units) }
@@ -84,7 +115,7 @@ proof fn rival_needs_reserve(
   i: Int,
 ) {
   require is_plan(planned, season, max_irrigation), is_feasible(rival, season, max_irrigation)
-  require protects_as_well(rival, planned), 0 <= i < season.days.size
+  require protects_as_well(rival, planned, from: i), 0 <= i < season.days.size
   claim rival[i].closing >= min(reserve(season.days, i, max_irrigation), planned[i].closing)
   decreases season.days.size - i
 
@@ -108,7 +139,7 @@ proof fn spends_no_more(
   i: Int,
 ) {
   require is_plan(planned, season, max_irrigation), is_feasible(rival, season, max_irrigation)
-  require protects_as_well(rival, planned), 0 <= i < season.days.size
+  require protects_as_well(rival, planned, from: 0), 0 <= i < season.days.size
   claim applied(planned[..i + 1]) - useful_stock(planned[i], season.days, i)
     <= applied(rival[..i + 1]) - useful_stock(rival[i], season.days, i)
 
@@ -119,4 +150,15 @@ proof fn spends_no_more(
 
   irrigation_lowers_reserve(season.days, i, max_irrigation)
   keeps_up(season, max_irrigation, planned, rival, i)
+}
+
+// A watering that reaches its target lasts, with no other, until the tank is full.
+proof fn coasts(season: Season, max_irrigation: Water, planned: [Entry], i: Int, later: Int) {
+  require is_plan(planned, season, max_irrigation), 0 <= i <= later < season.days.size
+  require 0 < planned[i].irrigation < max_irrigation, is_never_full(planned, i, later)
+  claim planned[later].closing >= reserve(season.days, later, 0)
+  claim if later > i { planned[later].irrigation == 0 }
+
+  if later > i { coasts(season, max_irrigation, planned, i, later - 1) }
+  irrigation_lowers_reserve(season.days, later, max_irrigation)
 }

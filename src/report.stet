@@ -3,7 +3,7 @@ import csv
 import time
 import unicode
 import ./balance { Balance }
-import ./tank { Entry }
+import ./tank { Entry, is_short }
 import ./water { Millimeters }
 
 data Row { label: Text, amount: Millimeters }
@@ -11,13 +11,17 @@ data Row { label: Text, amount: Millimeters }
 pub fn summary(entries: [Entry], total: Balance) -> Text {
   require not entries.is_empty()
 
-  waterings = entries
-    .filter(entry => entry.irrigation > 0)
-    .map(entry => Row { label: "{entry.day.date}", amount: entry.irrigation })
-  shortfalls = entries
-    .filter(entry => entry.falls_short())
-    .map(entry => Row { label: "{entry.day.date}", amount: entry.shortfall() })
+  // The headline counts the days, and each list is left out only if it has none.
+  spec watered_days = entries.count(entry => entry.irrigation > 0)
+  spec short_days = entries.count(entry => is_short(entry))
+  claim result.bytes
+    == headline(entries, watered_days, short_days).bytes
+      + after_gap(section("Irrigate on", "mm", watering_rows(entries)), watered_days > 0)
+      + after_gap(section("Falls short on", "by mm", shortfall_rows(entries)), short_days > 0)
+      + after_gap(section("Water balance", "mm", balance_rows(total)), true)
 
+  waterings = watering_rows(entries)
+  shortfalls = shortfall_rows(entries)
   var sections: List<Text> = [headline(entries, waterings.size, shortfalls.size)]
   if not waterings.is_empty() { sections.push(section("Irrigate on", "mm", waterings)) }
   if not shortfalls.is_empty() {
@@ -26,6 +30,38 @@ pub fn summary(entries: [Entry], total: Balance) -> Text {
 
   sections.push(section("Water balance", "mm", balance_rows(total)))
   sections.join("\n")
+}
+
+spec fn after_gap(text: [u8], is_shown: Bool) -> [u8] {
+  if is_shown { ['\n'] + text } else { [] }
+}
+
+fn watering_rows(entries: [Entry]) -> List<Row> {
+  claim names_each(result, entries.filter(entry => entry.irrigation > 0))
+  claim result.sum(row => row.amount.units) == entries.sum(entry => entry.irrigation.units)
+  claim every i, entry in entries.filter(entry => entry.irrigation > 0) {
+    result[i].amount == entry.irrigation
+  }
+
+  entries
+    .filter(entry => entry.irrigation > 0)
+    .map(entry => Row { label: "{entry.day.date}", amount: entry.irrigation })
+}
+
+fn shortfall_rows(entries: [Entry]) -> List<Row> {
+  // Every day that falls short is named, in order, and no other.
+  claim names_each(result, entries.filter(entry => is_short(entry)))
+  claim every i, entry in entries.filter(entry => is_short(entry)) {
+    result[i].amount == entry.shortfall()
+  }
+
+  entries
+    .filter(entry => entry.falls_short())
+    .map(entry => Row { label: "{entry.day.date}", amount: entry.shortfall() })
+}
+
+spec fn names_each(rows: [Row], entries: [Entry]) -> Bool {
+  rows.size == entries.size and every i, row in rows { row.label == "{entries[i].day.date}" }
 }
 
 fn headline(entries: [Entry], watered_days: Int, short_days: Int) -> Text {
@@ -46,6 +82,10 @@ fn headline(entries: [Entry], watered_days: Int, short_days: Int) -> Text {
 }
 
 fn balance_rows(total: Balance) -> List<Row> {
+  // The grower can add up the lines, by their signs.
+  claim result.size == 7
+    and result[6].amount.units == result[0].amount.units + result.sum(row => signed(row))
+
   [
     Row { label: "  Stored at the start", amount: total.opening },
     Row { label: "+ Rain", amount: total.rain },
@@ -57,7 +97,25 @@ fn balance_rows(total: Balance) -> List<Row> {
   ]
 }
 
+spec fn signed(row: Row) -> Int {
+  if row.label.starts_with("+") {
+    row.amount.units
+  } else if row.label.starts_with("-") {
+    -row.amount.units
+  } else {
+    0
+  }
+}
+
 fn section(title: Str, unit: Str, rows: [Row]) -> Text {
+  // The table has a line for each row. How it's laid out is only tested.
+  claim any unicode.format_table(cells, _) returned text {
+    result == text
+      and cells.size == rows.size + 1
+      and cells[0] == [title, unit]
+      and every i, row in rows { cells[i + 1] == [row.label, "{row.amount}"] }
+  }
+
   var cells: List<List<Text>> = [[title, unit]]
   for row in rows { cells.push([row.label, "{row.amount}"]) }
   unicode.format_table(cells, [:left, :right])
@@ -94,6 +152,15 @@ pub fn ledger(entries: [Entry]) -> Text {
 }
 
 fn ledger_row(entry: Entry) -> LedgerRow {
+  claim result.end_mm
+    == result.start_mm
+      + result.rain_mm
+      + result.irrigation_mm
+      + result.new_soil_mm
+      - result.used_mm
+      - result.drainage_mm
+  claim result.date == entry.day.date and (result.short_mm > 0) == is_short(entry)
+
   LedgerRow {
     date: entry.day.date,
     capacity_mm: entry.day.capacity,

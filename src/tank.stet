@@ -60,8 +60,14 @@ pub fn Entry.shortfall(self) -> Millimeters {
   max(@day.safe_level() - @closing, 0) + (@day.demand - @used)
 }
 
+// The day ended past the allowable depletion, or the crop went without.
+pub spec fn is_short(entry: Entry) -> Bool {
+  entry.day.capacity - entry.closing > entry.day.allowable_depletion
+    or entry.used < entry.day.demand
+}
+
 pub fn Entry.falls_short(self) -> Bool {
-  claim result == (@day.capacity - @closing > @day.allowable_depletion or @used < @day.demand)
+  claim result == is_short(self)
 
   @shortfall() > 0
 }

@@ -8,6 +8,7 @@ import ./report
 import ./schedule
 import ./season { Season }
 import ./soil { MillimetersPerMeter, Percent, Soil }
+import ./tank { is_short }
 import ./water { Water }
 
 // Says when to irrigate and how much, and names the days that fall short even so.
@@ -46,6 +47,23 @@ fn read_text(file: cli.File) -> Text {
 }
 
 fn load_season(options: Options) -> Season {
+  // The season is made from both files, and from the figures that the options give.
+  claim if succeeds {
+    any Season.new(soil, roots, weather) returned season {
+      season == result
+        and soil.holds == options.soil_holds
+        and soil.start_moisture == options.start_moisture
+        and soil.deep_moisture == options.deep_moisture
+        and soil.allowable_depletion == options.allowable_depletion
+        and any read_text(file) returned text {
+          file == options.roots and input.parse_roots(text) returned roots
+        }
+        and any read_text(file) returned text {
+          file == options.weather and input.parse_weather(text) returned weather
+        }
+    }
+  }
+
   roots_text = read_text(options.roots)
   roots = input.parse_roots(roots_text) catch e {
     fail BadInput { file: options.roots.text(), reason: "{e}" }
@@ -79,6 +97,26 @@ fn stop(exit: Exit, message: Str) -> u8 {
 }
 
 fn main() -> u8 {
+  claim after cli.read<Options>(_, _, _, _, _) returned options { load_season(options) called }
+  claim if load_season failed _ { result == 2 and io.printed() == [] }
+
+  // What's printed is the report on the plan, and the exit code says whether a day falls short.
+  claim every load_season(options) returned season {
+    entries = schedule.plan(season, options.max_irrigation)
+    expected = if options.daily {
+      report.ledger(entries)
+    } else {
+      report.summary(entries, Balance(season, entries))
+    }
+
+    if io.with_stdout failed _ {
+      result == 3
+    } else {
+      io.printed() == expected.bytes
+        and result == if entries.any(entry => is_short(entry)) { 1 } else { 0 }
+    }
+  }
+
   options = cli.read<Options>("rootzone") catch e { return cli.report(e) }
   season = load_season(options) catch e { return stop(:bad_input, "{e.file}: {e.reason}") }
   entries = schedule.plan(season, options.max_irrigation)

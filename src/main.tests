@@ -1,4 +1,5 @@
 // These tests run the real main on a simulated machine.
+import time
 import server/scenarios { CommandResult, run_command, start_command, write_file }
 
 const roots_csv = "date,root_depth_mm\n2027-06-01,200\n2027-06-03,300\n"
@@ -160,32 +161,81 @@ test "--daily prints each day's balance" with scenarios {
 
 type Hundredths = Int where 0 <= it <= 1500
 type Growth = Int where 0 <= it <= 200
-data SampleDay { growth: Growth, rain: Hundredths?, demand: Hundredths }
-type SampleDays = List<SampleDay> where 1 <= it.size <= 31
+type DayCount = Int where 0 <= it <= 20
+data SampleDay { rain: Hundredths?, demand: Hundredths }
+type SampleDays = List<SampleDay> where 1 <= it.size <= 45
+data RootStep { days_skipped: DayCount, growth: Growth }
+
+// Each season begins shortly before one of these dates, so that it's likely to cross it.
+table Landmark   | date: Str {
+  new_month      | "2027-08-01"
+  new_year       | "2028-01-01"
+  leap_day       | "2028-02-29"
+  no_leap_day    | "2100-03-01"
+  computer_epoch | "1970-01-01"
+}
+
+// The root dates may be days or weeks apart, and may end before the weather does, or after.
+data Sample {
+  landmark: Landmark,
+  days_to_landmark: DayCount,
+  days_since_planting: DayCount,
+  planting_depth: Growth,
+  root_steps: List<RootStep>,
+  days: SampleDays,
+} where root_steps.size <= 45
+
+// Days are counted from the first day of weather.
+fn Sample.date(self, day: Int) -> Text {
+  date = time.Date.parse(@landmark.date)?.plus_days(day - @days_to_landmark)
+  "{date else panic("it's far from the calendar's ends")}"
+}
+
+// Each given root depth, after its day.
+fn Sample.root_points(self) -> List<(Int, Int)> {
+  var day = -@days_since_planting, depth = Int(@planting_depth)
+  var points: List<(Int, Int)> = [(day, depth)]
+  for step in @root_steps {
+    day += 1 + step.days_skipped
+    depth += step.growth
+    points.push((day, depth))
+  }
+
+  points
+}
 
 fn decimal(hundredths: Int) -> Text { "{hundredths / 100}.{(hundredths % 100).zero_pad(2)}" }
-fn july(index: Int) -> Text { "2027-07-{(index + 1).zero_pad(2)}" }
 
-fn write_sample(days: [SampleDay]) {
-  var roots = "date,root_depth_mm\n", weather = "date,rain_mm,use_mm\n", depth = 0
-  for i, day in days {
-    depth += day.growth
-    roots.add("{july(i)},{depth}\n")
-    weather.add("{july(i)},{decimal(day.rain else 0)},{decimal(day.demand)}\n")
+fn write_sample(sample: Sample) {
+  var roots = "date,root_depth_mm\n", weather = "date,rain_mm,use_mm\n"
+  for (day, depth) in sample.root_points() { roots.add("{sample.date(day)},{depth}\n") }
+  for i, day in sample.days {
+    weather.add("{sample.date(i)},{decimal(day.rain else 0)},{decimal(day.demand)}\n")
   }
 
   write_file("roots.csv", roots)
   write_file("weather.csv", weather)
 }
 
+// Adds up each step's growth, as far as it has got by that day.
+fn model_depth(sample: Sample, day: Int) -> Int {
+  var depth = Int(sample.planting_depth), days_left = day + sample.days_since_planting
+  for step in sample.root_steps {
+    length = 1 + step.days_skipped
+    depth += step.growth * days_left.clamp(0, length) / length
+    days_left -= length
+  }
+
+  depth
+}
+
 // A plain model of the spec, which gives the numbers in the ledger's rows for a given schedule.
-fn model_ledger(soil: Soil, days: [SampleDay], irrigations: [Int]) -> List<List<Int>> {
-  var depth = 0, capacity = days[0].growth * soil.holds / 10
+fn model_ledger(soil: Soil, sample: Sample, irrigations: [Int]) -> List<List<Int>> {
+  var capacity = model_depth(sample, 0) * soil.holds / 10
   var stored = capacity * soil.start_moisture / 100, rows = List<List<Int>>()
-  for i, day in days {
+  for i, day in sample.days {
     found_before = capacity * soil.deep_moisture / 100
-    depth += day.growth
-    capacity = depth * soil.holds / 10
+    capacity = model_depth(sample, i) * soil.holds / 10
     found = capacity * soil.deep_moisture / 100 - found_before
     allowable = capacity * soil.allowable_depletion / 100
     rain = day.rain else 0
@@ -202,27 +252,66 @@ fn model_ledger(soil: Soil, days: [SampleDay], irrigations: [Int]) -> List<List<
   rows
 }
 
-const irrigation_column = 3
-const short_column = 10
+// The ledger's columns after the date.
+type Column =
+  | capacity
+  | start
+  | rain
+  | irrigation
+  | new_soil
+  | used
+  | drainage
+  | end
+  | depletion
+  | allowable
+  | short
 
-// The rows under one of the report's titles, with single spaces.
-fn listed_under(title: Str, summary: Str) -> List<Text> {
-  section = summary.split_text("\n\n").first_where(text => text.starts_with(title)) else return []
-  section.lines()[1..].map(line => line.words().list().join(" "))
-}
+fn column_of(rows: [List<Int>], column: Column) -> List<Int> { rows.map(row => row[Int(column)]) }
 
-fn nonzero_days(rows: [List<Int>], column: Int) -> List<Text> {
+fn nonzero_days(sample: Sample, amounts: [Int]) -> List<Text> {
   var lines = List<Text>()
-  for i, row in rows {
-    if row[column] > 0 { lines.push("{july(i)} {decimal(row[column])}") }
+  for i, amount in amounts {
+    if amount > 0 { lines.push("{sample.date(i)} {decimal(amount)}") }
   }
 
   lines
 }
 
+// The lines of the whole report, with single spaces.
+fn model_summary(sample: Sample, rows: [List<Int>]) -> List<Text> {
+  waterings = nonzero_days(sample, column_of(rows, :irrigation))
+  shortfalls = nonzero_days(sample, column_of(rows, :short))
+  watering = match waterings.size {
+    0 => "no irrigation"
+    1 => "irrigate on 1 day"
+    else => "irrigate on {waterings.size} days"
+  }
+
+  verdict = match shortfalls.size {
+    0 => "No day falls short."
+    1 => "The equipment can't keep up: 1 day falls short."
+    else => "The equipment can't keep up: {shortfalls.size} days fall short."
+  }
+
+  var lines: List<Text> = ["{sample.date(0)} to {sample.date(rows.size - 1)}: {watering}.", verdict]
+  if not waterings.is_empty() { lines += ["", "Irrigate on mm"] + waterings }
+  if not shortfalls.is_empty() { lines += ["", "Falls short on by mm"] + shortfalls }
+  lines + [
+    "",
+    "Water balance mm",
+    "Stored at the start {decimal(column_of(rows, :start)[0])}",
+    "+ Rain {decimal(column_of(rows, :rain).sum())}",
+    "+ Irrigation {decimal(column_of(rows, :irrigation).sum())}",
+    "+ Newly reached soil {decimal(column_of(rows, :new_soil).sum())}",
+    "- Crop use {decimal(column_of(rows, :used).sum())}",
+    "- Drainage {decimal(column_of(rows, :drainage).sum())}",
+    "= Stored at the end {decimal(column_of(rows, :end)[rows.size - 1])}",
+  ]
+}
+
 test "following the printed schedule does what the ledger and the report say" (
   soil: Soil,
-  days: SampleDays,
+  sample: Sample,
   limit: Hundredths,
 ) with scenarios {
   line = "roots.csv weather.csv --soil-holds {soil.holds} --start-moisture {soil.start_moisture}"
@@ -230,23 +319,26 @@ test "following the printed schedule does what the ledger and the report say" (
     + " --max-irrigation {decimal(limit)}"
 
   with_tool(() => {
-    write_sample(days)
+    write_sample(sample)
     daily = run_command("{line} --daily")
     printed = daily.stdout.lines()[1..]
-      .map(row => row.split(',').filter_map(cell => cell.replace(".", "").to_int()))
-    rows = model_ledger(soil, days, printed.map(row => row[irrigation_column]))
-    expect printed == rows
+    for i, row in printed { expect row.starts_with("{sample.date(i)},") }
+
+    numbers = printed.map(row => row.split(',').filter_map(cell => cell.replace(".", "").to_int()))
+    irrigations = column_of(numbers, :irrigation)
+    rows = model_ledger(soil, sample, irrigations)
+    expect numbers == rows
+    expect irrigations.all(amount => amount <= limit)
 
     // A day is only as short as it would be with the equipment running flat out all season.
-    flat_out = model_ledger(soil, days, List.filled(days.size, Int(limit)))
-    short_days = nonzero_days(flat_out, short_column)
-    expect nonzero_days(rows, short_column) == short_days
-    expect rows.all(row => row[irrigation_column] <= limit)
+    flat_out = model_ledger(soil, sample, List.filled(sample.days.size, Int(limit)))
+    shortfalls = column_of(flat_out, :short)
+    expect column_of(rows, :short) == shortfalls
 
     summary = run_command(line)
-    expect listed_under("Irrigate on", summary.stdout) == nonzero_days(rows, irrigation_column)
-    expect listed_under("Falls short on", summary.stdout) == short_days
-    expect summary.exit_code == if short_days.is_empty() { 0 } else { 1 }
+    expect summary.stdout.lines().map(text => text.words().list().join(" "))
+      == model_summary(sample, rows)
+    expect summary.exit_code == if shortfalls.sum() == 0 { 0 } else { 1 }
     expect daily.exit_code == summary.exit_code
   })
 }

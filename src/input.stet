@@ -21,8 +21,19 @@ Misplaced is Shown {
 
 const trimmed = csv.RecordOptions { trim_cells: true }
 
+// The reader only skips lines that are empty, and only trims cells that have no quotes. This takes
+// out the other spaces, and keeps the line numbers.
+fn tidy(text: Str) -> Text {
+  if not text.has(' ') and not text.has('\t') { return text }
+
+  lines =
+    text.trim_prefix("\u{feff}").split('\n').map(line => if line.is_blank() { "" } else { line })
+  csv.repair(lines.join("\n"), ',', csv.Leniency { trim_around_quotes: true })
+}
+
 pub fn parse_roots(text: Str) -> Roots {
-  var parsed = Roots(), reader = csv.named_reader(text, ',')
+  tidied = tidy(text)
+  var parsed = Roots(), reader = csv.named_reader(tidied, ',')
   while reader.next() {
     row = reader.decode<RootsRow>(trimmed)
     parsed.add(row.date, row.root_depth_mm) catch problem {
@@ -34,7 +45,8 @@ pub fn parse_roots(text: Str) -> Roots {
 }
 
 pub fn parse_weather(text: Str) -> Weather {
-  var parsed = Weather(), reader = csv.named_reader(text, ',')
+  tidied = tidy(text)
+  var parsed = Weather(), reader = csv.named_reader(tidied, ',')
   while reader.next() {
     row = reader.decode<WeatherRow>(trimmed)
     parsed.add(Reading { date: row.date, rain: row.rain_mm, demand: row.use_mm }) catch gap {

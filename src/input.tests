@@ -45,3 +45,32 @@ test "a row that can't follow the one before is named by its line" {
     == "each date has to be later than the one before, on line 3"
   expect roots_error("2027-05-01,200\n2027-05-09,150") == "the roots can't get shallower, on line 3"
 }
+
+test "a line of spaces is blank, and still counts as a line" {
+  blank = each(" ", "\t", " \t \r")
+  expect weather_error("2027-05-01,0,2\n{blank}\n2027-05-02,0,2\n{blank}") == "accepted"
+  expect weather_error("2027-05-01,0,2", header: "{blank}\ndate,rain_mm,use_mm") == "accepted"
+  expect weather_error("2027-05-01,0,2", header: "\u{feff}{blank}\ndate,rain_mm,use_mm")
+    == "accepted"
+  expect roots_error("2027-05-01,200\n{blank}\n2027-05-09,150")
+    == "the roots can't get shallower, on line 4"
+}
+
+test "spaces around a quoted cell are ignored" {
+  text =
+    "date, \"rain_mm\", use_mm, note\n2027-05-01, \"1.5\" , 2, \"hot,\n \ndry\"\n2027-05-02, 0, 3,"
+  expect parse_weather(text).readings.map(day => "{day.date} {day.rain} {day.demand}")
+    == ["2027-05-01 1.50 2.00", "2027-05-02 0.00 3.00"]
+  expect roots_error(" \"2027-05-01\" , \"200\"") == "accepted"
+}
+
+test "a quote that's never closed doesn't swallow the rest of the season" {
+  rows = "2027-05-01,0,2,{each("", " ")}\"hot\n2027-05-02,0,2,dry"
+  expect weather_error(rows, header: "date,rain_mm,use_mm,note")
+    == "a quote isn't closed, on line 2"
+}
+
+test "a row of empty cells isn't a blank line" {
+  expect weather_error("2027-05-01,0,2\n , , ")
+    == "date: must be a date, such as 2026-01-02, on line 3"
+}

@@ -32,6 +32,14 @@ fn tidy(text: Str) -> Text {
 }
 
 pub fn parse_roots(text: Str) -> Roots {
+  // Each row that's decoded becomes one point, in order.
+  claim if succeeds { result.points.size == csv.Reader.decode<RootsRow>.calls.size }
+  claim before Roots.add(_, date, depth) {
+    last csv.Reader.decode<RootsRow> returned row
+      and date == row.date
+      and depth == row.root_depth_mm
+  }
+
   tidied = tidy(text)
   var parsed = Roots(), reader = csv.named_reader(tidied, ',')
   while reader.next() {
@@ -45,6 +53,16 @@ pub fn parse_roots(text: Str) -> Roots {
 }
 
 pub fn parse_weather(text: Str) -> Weather {
+  // Each row that's decoded becomes one reading, in order.
+  claim if succeeds {
+    result.readings.size == csv.Reader.decode<WeatherRow>.calls.size
+  }
+
+  claim before Weather.add(_, reading) {
+    last csv.Reader.decode<WeatherRow> returned row
+      and reading == Reading { date: row.date, rain: row.rain_mm, demand: row.use_mm }
+  }
+
   tidied = tidy(text)
   var parsed = Weather(), reader = csv.named_reader(tidied, ',')
   while reader.next() {

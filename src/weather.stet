@@ -15,6 +15,10 @@ pub data NotNextDay { previous: time.Date, found: time.Date }
 pub fn Weather.new() -> Weather { Weather { readings: [] } }
 
 pub fn Weather.add(edit self, reading: Reading) {
+  claim succeeds
+    == (old @readings).last_items(1).all(last => last.date.plus_days(1) == reading.date)
+  claim @readings == if succeeds { old @readings + [reading] } else { old @readings }
+
   if @readings.last() is some(last) and time.days_between(last.date, reading.date) != 1 {
     fail NotNextDay { previous: last.date, found: reading.date }
   }

@@ -3,6 +3,7 @@ import ./schedule { stored_before }
 import ./season { Season }
 import ./tank { Entry }
 import ./water { Millimeters, Water }
+import ./weather { calendar_days }
 
 pub type Balance {
   pub readonly opening: Water,
@@ -17,6 +18,7 @@ pub type Balance {
   claim @closing == @opening + @new_soil_water + @rain + @irrigation - @used - @drained
 
 pub fn Balance.new(season: Season, entries: [Entry]) -> Balance {
+  require entries.size <= calendar_days
   proved require every i in 0..entries.size {
     entries[i].opening == stored_before(entries, i, season)
   }
@@ -30,7 +32,14 @@ pub fn Balance.new(season: Season, entries: [Entry]) -> Balance {
   claim result.closing == stored_before(entries, entries.size, season)
 
   var total = Balance { opening: season.opening, closing: season.opening }
-  for entry in entries {
+  for at, entry in entries {
+    // No total can overflow. A day drains at most its opening store and its three inflows.
+    spec most = at * 100_000_000_000  // Water's limit for each day so far, in hundredths
+
+    invariant 0 <= total.new_soil_water.units <= most and 0 <= total.rain.units <= most
+    invariant 0 <= total.irrigation.units <= most and 0 <= total.used.units <= most
+    invariant 0 <= total.drained.units <= 4 * most
+
     total = Balance {
       opening: total.opening,
       new_soil_water: total.new_soil_water + entry.day.new_soil_water,

@@ -1,4 +1,6 @@
 // The command: it reads the options and the files, and prints the report.
+must only panic explicitly
+
 import cli
 import io
 import system

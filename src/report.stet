@@ -65,6 +65,8 @@ spec fn names_each(rows: [Row], entries: [Entry]) -> Bool {
 }
 
 fn headline(entries: [Entry], watered_days: Int, short_days: Int) -> Text {
+  require not entries.is_empty()
+
   dates = "{entries[0].day.date} to {entries[entries.size - 1].day.date}"
   watering = if watered_days == 0 {
     "no irrigation"

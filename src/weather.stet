@@ -1,6 +1,8 @@
 // Rain and crop use, for an unbroken run of days.
-import time
+import time { epoch_day }
 import ./water { Water }
+
+pub const calendar_days = 3_652_425  // in the years 0 to 9999
 
 pub data Reading { date: time.Date, rain: Water, demand: Water }
 
@@ -9,6 +11,11 @@ pub type Weather { pub readonly readings: List<Reading> }
   claim every i in 1..@readings.size {
     time.days_between(@readings[i - 1].date, @readings[i].date) == 1
   }
+  claim if @readings.size > 0 {
+    @readings.size
+      == epoch_day(@readings[@readings.size - 1].date) - epoch_day(@readings[0].date) + 1
+  }
+  claim @readings.size <= calendar_days
 
 pub data NotNextDay { previous: time.Date, found: time.Date }
 

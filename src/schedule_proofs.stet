@@ -149,7 +149,6 @@ proof fn spends_no_more(
   }
 
   irrigation_lowers_reserve(season.days, i, max_irrigation)
-  keeps_up(season, max_irrigation, planned, rival, i)
 }
 
 // A watering that reaches its target lasts, with no other, until the tank is full.
@@ -160,5 +159,4 @@ proof fn coasts(season: Season, max_irrigation: Water, planned: [Entry], i: Int,
   claim if later > i { planned[later].irrigation == 0 }
 
   if later > i { coasts(season, max_irrigation, planned, i, later - 1) }
-  irrigation_lowers_reserve(season.days, later, max_irrigation)
 }

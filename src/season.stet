@@ -1,7 +1,7 @@
 // The run of days that a schedule is made for.
 import time
 import ./roots { Roots, never_shrinks }
-import ./soil { Soil, is_close_to_layer, finds_what_is_there, share }
+import ./soil { Soil, is_close_to_layer, share }
 import ./tank { Day }
 import ./water { Water }
 import ./weather { Weather }
@@ -82,10 +82,6 @@ pub proof fn soil_gives_what_it_had(season: Season, soil: Soil, roots: Roots, i:
     and is_close_to_layer(found_by(season, i), soil, bottom - top)
 
   days_add_up(season, soil, roots, i)
-  if roots.depth_on(season.days[0].date) is some(top)
-      and roots.depth_on(season.days[i].date) is some(bottom) {
-    finds_what_is_there(soil, top, bottom)
-  }
 }
 
 // The hundredths of a millimeter that newly reached soil has brought by the end of day i.

@@ -6,7 +6,7 @@
 - **How much should a watering be?** It refills the root zone, but stops short where later rain or the season's end would leave the rest unused. So the weather is trusted to its last day, and a season may end with the soil at its limit.
 
 ## Rules that must always hold
-1. Water is never invented or lost. Rain, irrigation, use, drainage and newly reached soil explain every change in storage, exactly, for each day and for the season.
+1. Water is never invented or lost. Rain, irrigation, use, drainage and newly reached soil explain every change in storage, exactly, for each day and for the season. The soil only brings the water that my figures say it had.
 2. The root zone never holds less than nothing or more than its capacity, and only a full one drains.
 3. My crop is watered in time. If any schedule that my equipment can run would keep a day within the allowable depletion, this one does.
 4. Every day that falls short is named in the report, and no other.
@@ -19,5 +19,6 @@
 - A root depth of 0 is allowed. That tank holds nothing, so only the same day's rain and irrigation can meet the crop's use.
 - Crop use doesn't slow under stress. The crop takes the given amount until the tank is empty, and "Crop use" in the report is what it really took.
 - Use that went unmet counts in that day's shortfall, but isn't owed on later days.
-- Files are UTF-8, with commas. Blank lines and spaces around a cell are ignored, and an empty cell is refused, not read as 0.
+- Files are UTF-8, with commas. Blank lines and spaces around a cell are ignored, and an empty cell is refused, not read as 0. A line of only spaces is blank, but a row of empty cells isn't.
+- Two columns can't have the same name, even if neither is used.
 - Only the first mistake in the input is reported, and then no schedule is printed.

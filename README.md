@@ -66,14 +66,35 @@ Watering waits until another day's delay would cause a shortfall, or worsen one,
 Root depth rounds down to a millimeter, and capacity and its shares to 0.01 mm. Nothing else is rounded.
 
 ## What's proved
-These hold for the schedule that is worked out, whatever each day's capacity, limit and weather:
+**From your figures to each day:**
+- Each option is used as the figure that it names. Each row that's read from a file is kept, in order, with its values unchanged.
+- Root depth is known from the first root date on. It meets each given depth, lies on the straight line between them, stays at the last, and never shrinks.
+- The opening store, and each day's capacity, limit and newly reached soil, follow from that depth and the soil figures, rounded as above. Each day has the rain and use that were given for it.
+- The books only take from the soil what it had. By any day, newly reached soil has brought the deep soil's moisture for the layer that the roots have grown through, to within 0.02 mm in all. With the opening store, that's never more than the root zone can hold.
+- Once the rows are read, a season is only refused if it has no weather, or no root depth for its first day.
+
+**The schedule,** whatever the days are like:
 - Rain, irrigation, use, drainage and newly reached soil explain every change in storage exactly, for each day and in the season's totals.
 - Each day ends between empty and full. Only a full root zone drains, and the crop only goes without when it's empty.
-- No day gets more than the equipment can apply.
+- A day's shortfall is exactly the extra water that would have saved it.
+- No day gets more than the equipment can apply, and nothing drains on a day that's watered.
 - No other schedule for that equipment leaves any day less short. So a day only falls short if nothing could have saved it.
 - No schedule that does as well on every day uses less water.
+- No watering could have waited. Keep the schedule up to a watering and skip that one, and that day or a later one is shorter, whatever you do afterward.
+- After a watering that's below the equipment's limit, there isn't another until the root zone has been full.
 
-It's also proved that capacity is depth times what the soil holds, rounded as above, and that newly reached soil never brings more than it can hold.
+**The output,** for a run that finishes:
+- What's printed is the report on that schedule, or its ledger with `--daily`, and nothing else.
+- The report's tables are given every day that falls short and no other, and every watering, in order and with their amounts. The headline is given the counts of both.
+- The water balance's lines add up by their signs, and so do the figures for each row of the ledger.
+- The exit code is 1 if any day falls short and 0 if none does, unless the output couldn't be written. If a file is refused, it's 2 and nothing goes to standard output.
+
+No index, sum or range check in the program's own code can fail.
 
 ## What's only tested
-Reading the files and options, finding each day's root depth, giving each day its capacity, limit and new soil, and printing the report, including its list of short days, are only tested. So is waiting as long as possible to water. The printed output is compared with a plain model on generated seasons, and the largest season, of 10,000 years, is run through the built program. It isn't proved that the program never crashes. Arithmetic that isn't proved to fit is checked at run time.
+The proofs begin at the decoded options and rows, and end at the cells of each table. These lie outside them:
+- Reading the command line and the files, splitting the files into rows and values, and wording a refusal.
+- Wording the headline, laying out the tables, putting each total under its own label, and writing the ledger as CSV, with a row for each day and each figure in its own column.
+- That the libraries for those jobs never crash, and that there's enough memory. The program stops if the CSV library can't write a row, which is checked at run time.
+
+The whole report and ledger are compared with a plain model on generated seasons. Those have root dates from a day to three weeks apart, may begin after the first root date, and cross months, years and leap days. Small seasons are compared with every possible schedule. The largest season, of 10,000 years, is run through the built program.

@@ -67,11 +67,11 @@ Root depth rounds down to a millimeter, and capacity and its shares to 0.01 mm. 
 
 ## What's proved
 **From your figures to each day:**
-- Each option is used as the figure that it names. Each row that's read from a file is kept, in order, with its values unchanged.
+- Each option is used as the figure that it names. Each row, once it's decoded, is kept, in order, with its values unchanged.
 - Root depth is known from the first root date on. It meets each given depth, lies on the straight line between them, stays at the last, and never shrinks.
 - The opening store, and each day's capacity, limit and newly reached soil, follow from that depth and the soil figures, rounded as above. Each day has the rain and use that were given for it.
 - The books only take from the soil what it had. By any day, newly reached soil has brought the deep soil's moisture for the layer that the roots have grown through, to within 0.02 mm in all. With the opening store, that's never more than the root zone can hold.
-- Once the rows are read, a season is only refused if it has no weather, or no root depth for its first day.
+- Once both files' rows are accepted, a season is only refused if it has no weather, or no root depth for its first day.
 
 **The schedule,** whatever the days are like:
 - Rain, irrigation, use, drainage and newly reached soil explain every change in storage exactly, for each day and in the season's totals.
@@ -83,7 +83,7 @@ Root depth rounds down to a millimeter, and capacity and its shares to 0.01 mm. 
 - No watering could have waited. Keep the schedule up to a watering and skip that one, and that day or a later one is shorter, whatever you do afterward.
 - After a watering that's below the equipment's limit, there isn't another until the root zone has been full.
 
-**The output,** for a run that finishes:
+**The output,** for a run that has valid options and finishes:
 - What's printed is the report on that schedule, or its ledger with `--daily`, and nothing else.
 - The report's tables are given every day that falls short and no other, and every watering, in order and with their amounts. The headline is given the counts of both.
 - The water balance's lines add up by their signs, and so do the figures for each row of the ledger.

@@ -66,6 +66,14 @@ fn load_season(options: Options) -> Season {
     }
   }
 
+  // It has no reasons of its own to refuse them.
+  claim if fails {
+    read_text failed _
+      or input.parse_roots failed _
+      or input.parse_weather failed _
+      or Season.new failed _
+  }
+
   roots_text = read_text(options.roots)
   roots = input.parse_roots(roots_text) catch e {
     fail BadInput { file: options.roots.text(), reason: "{e}" }

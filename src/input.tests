@@ -3,8 +3,8 @@ fn weather_error(rows: Str, header: Str = "date,rain_mm,use_mm") -> Text {
   "accepted"
 }
 
-fn roots_error(rows: Str) -> Text {
-  _ = parse_roots("date,root_depth_mm\n{rows}") catch e { return "{e}" }
+fn roots_error(rows: Str, header: Str = "date,root_depth_mm") -> Text {
+  _ = parse_roots("{header}\n{rows}") catch e { return "{e}" }
   "accepted"
 }
 
@@ -73,4 +73,16 @@ test "a quote that's never closed doesn't swallow the rest of the season" {
 test "a row of empty cells isn't a blank line" {
   expect weather_error("2027-05-01,0,2\n , , ")
     == "date: must be a date, such as 2026-01-02, on line 3"
+}
+
+test "two ditto marks don't swallow the days between them" {
+  rows = "2027-05-01,0,2,hot\n2027-05-02,0,2,\"\n2027-05-03,0,80,\""
+  expect weather_error(rows, header: "date,rain_mm,use_mm,note")
+    == "a quote isn't closed before the next row, on line 3"
+}
+
+test "two ditto marks don't swallow a root depth" {
+  rows = "sown,2027-05-01,20\n\",2027-05-09,300\n\",2027-07-01,600"
+  expect roots_error(rows, header: "note,date,root_depth_mm")
+    == "a quote isn't closed before the next row, on line 3"
 }

@@ -86,3 +86,74 @@ test "two ditto marks don't swallow a root depth" {
   expect roots_error(rows, header: "note,date,root_depth_mm")
     == "a quote isn't closed before the next row, on line 3"
 }
+
+// What may be written in a column that the program ignores, or as its name.
+table Note  | cell: Str                         | is_well_quoted: Bool {
+  plain     | "hot"                             | true
+  empty     | ""                                | true
+  quoted    | "\"hail, 1\"\"\""                 | true
+  dated     | "\"sprayed, 2027-04-30\""         | true
+  two_lines | "\"hot, dry,\nand windy, too\""   | true
+  diary     | "\"sprayed\n2027-04-30 at noon\"" | true
+  ditto     | "\""                              | false
+  unclosed  | "\"hot"                           | false
+  inches    | "hail 1\""                        | false
+}
+
+type Place = Int where 0 <= it <= 3
+
+// A file with a row for each note, on consecutive days.
+data Sheet {
+  title: Note,
+  notes: List<Note>,
+  note_place: Place,
+  is_date_last: Bool,
+  has_times: Bool,
+} where notes.size <= 6
+
+// Each column in `names` has the day of the month as its value.
+fn Sheet.rows(self, names: [Text]) -> List<List<Text>> {
+  var rows: List<List<Text>> = [@arrange("date", names, @title)]
+  for i, note in @notes {
+    date = "2027-05-0{i + 1}{if @has_times { " 00:00:00" } else { "" }}"
+    rows.push(@arrange(date, names.map(_ => "{i + 1}"), note))
+  }
+
+  rows
+}
+
+fn Sheet.arrange(self, date: Str, figures: [Text], note: Note) -> List<Text> {
+  var cells = copy figures
+  cells.insert(if @is_date_last { cells.size } else { 0 }, date)
+  cells.insert(min(@note_place, cells.size), note.cell)
+  cells
+}
+
+fn csv_of(rows: [List<Text>]) -> Text { rows.map(cells => cells.join(",")).join("\n") }
+
+type Outcome = accepted(List<Text>) | refused(Text)
+
+fn roots_outcome(text: Str) -> Outcome {
+  parsed = parse_roots(text) catch e { return :refused("{e}") }
+  :accepted(parsed.points.map(point => "{point.date} {point.depth}"))
+}
+
+fn weather_outcome(text: Str) -> Outcome {
+  parsed = parse_weather(text) catch e { return :refused("{e}") }
+  :accepted(parsed.readings.map(day => "{day.date} {day.rain} {day.demand}"))
+}
+
+test "every row is read, unless the file is refused for a stray quote" (sheet: Sheet) {
+  days = List.filled_by(sheet.notes.size, i => i + 1)
+  (outcome, written) = if each(true, false) {
+    (roots_outcome(csv_of(sheet.rows(["root_depth_mm"]))), days.map(n => "2027-05-0{n} {n}"))
+  } else {
+    text = csv_of(sheet.rows(["rain_mm", "use_mm"]))
+    (weather_outcome(text), days.map(n => "2027-05-0{n} {n}.00 {n}.00"))
+  }
+
+  match outcome {
+    :accepted(rows) => expect rows == written
+    :refused(_) => expect (sheet.notes + [sheet.title]).any(note => not note.is_well_quoted)
+  }
+}

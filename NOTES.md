@@ -20,5 +20,6 @@
 - Crop use doesn't slow under stress. The crop takes the given amount until the tank is empty, and "Crop use" in the report is what it really took.
 - Use that went unmet counts in that day's shortfall, but isn't owed on later days.
 - Files are UTF-8, with commas. Blank lines and spaces around a cell are ignored, and an empty cell is refused, not read as 0. A line of only spaces is blank, but a row of empty cells isn't.
+- A quoted cell may have several lines, unless one looks like a row: it has a comma, and a part that begins with a date. That's refused, since two stray quotes, such as ditto marks, would hide the rows between them.
 - Two columns can't have the same name, even if neither is used.
 - Only the first mistake in the input is reported, and then no schedule is printed.

@@ -12,10 +12,10 @@ RootsRow is csv.Csv
 data WeatherRow { date: time.Date, rain_mm: Water, use_mm: Water }
 WeatherRow is csv.Csv
 
-// A row that is fine by itself, but can't follow the one before.
-pub data Misplaced { line: Int, reason: Text }
+// A mistake that the CSV library has no way to see.
+pub data BadRow { line: Int, reason: Text }
 
-Misplaced is Shown {
+BadRow is Shown {
   fn text(self) -> Text { "{@reason}, on line {@line}" }
 }
 
@@ -31,6 +31,34 @@ fn tidy(text: Str) -> Text {
   csv.repair(lines.join("\n"), ',', csv.Leniency { trim_around_quotes: true })
 }
 
+fn read_header(text: Str) -> csv.Reader {
+  reader = csv.named_reader(text, ',')
+  check_quotes(reader.names, reader.line)
+  reader
+}
+
+fn next_row(edit reader: csv.Reader) -> Bool {
+  if not reader.next() { return false }
+  check_quotes(reader.row, reader.line)
+  true
+}
+
+// Two stray quotes, such as ditto marks, are valid CSV: the rows between them become one cell. If
+// its column is ignored, nothing else would notice that they've gone.
+fn check_quotes(cells: [Text], line: Int) {
+  if cells.any(cell => cell.has('\n') and cell.lines().any(part => looks_like_row(part))) {
+    fail BadRow { line, reason: "a quote isn't closed before the next row" }
+  }
+}
+
+fn looks_like_row(line: Str) -> Bool {
+  line.has(',') and line.split(',').any(cell => starts_with_date(cell.trim()))
+}
+
+fn starts_with_date(cell: Str) -> Bool {
+  time.Date.parse(cell.first_bytes("YYYY-MM-DD".size)) is not none
+}
+
 pub fn parse_roots(text: Str) -> Roots {
   // Each row that's decoded becomes one point, in order.
   claim if succeeds { result.points.size == csv.Reader.decode<RootsRow>.calls.size }
@@ -41,11 +69,11 @@ pub fn parse_roots(text: Str) -> Roots {
   }
 
   tidied = tidy(text)
-  var parsed = Roots(), reader = csv.named_reader(tidied, ',')
-  while reader.next() {
+  var parsed = Roots(), reader = read_header(tidied)
+  while next_row(edit reader) {
     row = reader.decode<RootsRow>(trimmed)
     parsed.add(row.date, row.root_depth_mm) catch problem {
-      fail Misplaced { line: reader.line, reason: problem.message }
+      fail BadRow { line: reader.line, reason: problem.message }
     }
   }
 
@@ -64,12 +92,12 @@ pub fn parse_weather(text: Str) -> Weather {
   }
 
   tidied = tidy(text)
-  var parsed = Weather(), reader = csv.named_reader(tidied, ',')
-  while reader.next() {
+  var parsed = Weather(), reader = read_header(tidied)
+  while next_row(edit reader) {
     row = reader.decode<WeatherRow>(trimmed)
     parsed.add(Reading { date: row.date, rain: row.rain_mm, demand: row.use_mm }) catch gap {
       reason = "expected the day after {gap.previous}, but found {gap.found}"
-      fail Misplaced { line: reader.line, reason }
+      fail BadRow { line: reader.line, reason }
     }
   }
 

@@ -34,8 +34,13 @@ test "a malformed row is refused" {
   expect weather_error("2027-02-29,0,2") == "date: must be a date, such as 2026-01-02, on line 2"
   expect weather_error("2027-05-01,0,2,5")
     == "a row has a different number of cells than the header, on line 2"
-  expect weather_error("2027-05-01,0,2", header: "date,rain,use_mm")
-    == "rain_mm: there's no column with this name (no field matches 'rain'), on line 2"
+}
+
+test "a missing column is blamed on the header" {
+  expect weather_error(each("2027-05-01,0,2", "2027-05-01,0"), header: "date,rain,use_mm")
+    == "expected a header such as date,rain_mm,use_mm, but found no rain_mm column, on line 1"
+  expect roots_error("", header: "2027-05-01,200")
+    == "expected a header such as date,root_depth_mm, but found no date column, on line 1"
 }
 
 test "a row that can't follow the one before is named by its line" {

@@ -162,3 +162,18 @@ test "every row is read, unless the file is refused for a stray quote" (sheet: S
     :refused(_) => expect (sheet.notes + [sheet.title]).any(note => not note.is_well_quoted)
   }
 }
+
+type BlankLines = Int where 0 <= it <= 3
+
+test "a header that lacks a column is refused on its own line, whatever follows" (
+  sheet: Sheet,
+  blank_lines: BlankLines,
+) {
+  missing = each("date", "root_depth_mm", "rain_mm", "use_mm")
+  rows = Sheet { ..sheet, title: :plain }.rows(["root_depth_mm", "rain_mm", "use_mm"])
+  text = "\n".repeat(blank_lines) + csv_of(rows).replace(missing, "other")
+  outcome = if missing == "root_depth_mm" { roots_outcome(text) } else { weather_outcome(text) }
+  expect outcome is :refused(reason)
+    and reason.contains(missing)
+    and reason.ends_with("on line {blank_lines + 1}")
+}

@@ -31,9 +31,17 @@ fn tidy(text: Str) -> Text {
   csv.repair(lines.join("\n"), ',', csv.Leniency { trim_around_quotes: true })
 }
 
-fn read_header(text: Str) -> csv.Reader {
+// An empty file needs no header, and has no rows.
+fn read_header<Row: csv.Csv>(text: Str) -> csv.Reader {
   reader = csv.named_reader(text, ',')
   check_quotes(reader.names, reader.line)
+  columns = csv.column_names<Row>()
+  missing = columns.first_where(column => reader.names.all(name => name.trim() != column))
+  if missing is some(column) and not reader.names.is_empty() {
+    reason = "expected a header such as {columns.join(",")}, but found no {column} column"
+    fail BadRow { line: reader.line, reason }
+  }
+
   reader
 }
 
@@ -69,7 +77,7 @@ pub fn parse_roots(text: Str) -> Roots {
   }
 
   tidied = tidy(text)
-  var parsed = Roots(), reader = read_header(tidied)
+  var parsed = Roots(), reader = read_header<RootsRow>(tidied)
   while next_row(edit reader) {
     row = reader.decode<RootsRow>(trimmed)
     parsed.add(row.date, row.root_depth_mm) catch problem {
@@ -92,7 +100,7 @@ pub fn parse_weather(text: Str) -> Weather {
   }
 
   tidied = tidy(text)
-  var parsed = Weather(), reader = read_header(tidied)
+  var parsed = Weather(), reader = read_header<WeatherRow>(tidied)
   while next_row(edit reader) {
     row = reader.decode<WeatherRow>(trimmed)
     parsed.add(Reading { date: row.date, rain: row.rain_mm, demand: row.use_mm }) catch gap {

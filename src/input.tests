@@ -69,6 +69,17 @@ test "spaces around a quoted cell are ignored" {
   expect roots_error(" \"2027-05-01\" , \"200\"") == "accepted"
 }
 
+test "spaces are no part of a column's name" {
+  expect weather_error("2027-05-01, 0, 2, , ", header: "date, rain_mm, use_mm, , ") == "accepted"
+  header = "{each("note", "rain_mm")}, date, rain_mm, use_mm, note"
+  expect weather_error("1, 2027-05-01, 0, 2, 3", header)
+    == "two columns have the same name, on line 1"
+}
+
+test "a blank line is skipped whether or not the file has a space elsewhere" {
+  expect weather_error("2027-05-01,0,{each("", " ")}2\n{each("\r\r", "\u{c}")}\n") == "accepted"
+}
+
 test "a quote that's never closed doesn't swallow the rest of the season" {
   rows = "2027-05-01,0,2,{each("", " ")}\"hot\n2027-05-02,0,2,dry"
   expect weather_error(rows, header: "date,rain_mm,use_mm,note")

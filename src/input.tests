@@ -188,3 +188,55 @@ test "a header that lacks a column is refused on its own line, whatever follows"
     and reason.contains(missing)
     and reason.ends_with("on line {blank_lines + 1}")
 }
+
+table Spaces | spaces: Str {
+  no_space   | ""
+  one_space  | " "
+  tab        | "\t"
+  several    | "  \t "
+}
+
+table ExtraColumn | title: Str {
+  unnamed         | ""
+  note            | "note"
+  quoted_note     | "\"note\""
+  second_date     | "date"
+}
+
+table LineEnd | ending: Str {
+  lf          | "\n"
+  cr_lf       | "\r\n"
+  cr_cr_lf    | "\r\r\n"
+  blank_line  | "\n\n"
+  page_break  | "\n\u{c}\n"
+}
+
+type Paddings = List<(Spaces, Spaces)> where it.size > 0
+type ExtraColumns = List<ExtraColumn> where it.size <= 3
+
+fn pad(rows: [List<Text>], paddings: Paddings) -> List<List<Text>> {
+  var padded = copy rows, turn = 0
+  for edit cells in padded {
+    for edit cell in cells {
+      (left, right) = paddings[turn % paddings.size]
+      cell = "{left.spaces}{cell}{right.spaces}"
+      turn += 1
+    }
+  }
+
+  padded
+}
+
+test "spaces around cells change neither what is read nor why it's refused" (
+  sheet: Sheet,
+  extras: ExtraColumns,
+  paddings: Paddings,
+  line_end: LineEnd,
+) {
+  names: List<Text> = ["root_depth_mm", "rain_mm", "use_mm"]
+  rows = sheet.rows(names + extras.map(extra => "{extra.title}"))
+  bare = csv_of(rows).replace("\n", line_end.ending)
+  spaced = csv_of(pad(rows, paddings)).replace("\n", line_end.ending)
+  expect roots_outcome(spaced) == roots_outcome(bare)
+  expect weather_outcome(spaced) == weather_outcome(bare)
+}

@@ -21,22 +21,26 @@ BadRow is Shown {
 
 const trimmed = csv.RecordOptions { trim_cells: true }
 
-// The reader only skips lines that are empty, and only trims cells that have no quotes. This takes
-// out the other spaces, and keeps the line numbers.
+// Takes out the spaces around every comma and line, and keeps the line numbers. It does so inside
+// quotes too, which is harmless, since no cell that we use can hold a comma or a second line.
 fn tidy(text: Str) -> Text {
-  if not text.has(' ') and not text.has('\t') { return text }
+  var tidied = ""
+  for line in text.trim_prefix("\u{feff}").split('\n') {
+    tidied.add(line.split(',').map(cell => cell.trim()).join(","))
+    tidied.push('\n')
+  }
 
-  lines =
-    text.trim_prefix("\u{feff}").split('\n').map(line => if line.is_blank() { "" } else { line })
-  csv.repair(lines.join("\n"), ',', csv.Leniency { trim_around_quotes: true })
+  tidied
 }
 
 // An empty file needs no header, and has no rows.
 fn read_header<Row: csv.Csv>(text: Str) -> csv.Reader {
-  reader = csv.named_reader(text, ',')
+  var reader = csv.named_reader(text, ',')
   check_quotes(reader.names, reader.line)
+  reader.rename_columns(name => name.trim())
+
   columns = csv.column_names<Row>()
-  missing = columns.first_where(column => reader.names.all(name => name.trim() != column))
+  missing = columns.first_where(column => not reader.names.has(column))
   if missing is some(column) and not reader.names.is_empty() {
     reason = "expected a header such as {columns.join(",")}, but found no {column} column"
     fail BadRow { line: reader.line, reason }

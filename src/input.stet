@@ -50,6 +50,11 @@ fn read_header<Row: csv.Csv>(text: Str) -> csv.Reader {
 }
 
 fn next_row(edit reader: csv.Reader) -> Bool {
+  // It moves on by just one row.
+  claim if succeeds {
+    csv.Reader.next.calls.size == 1 and csv.Reader.next returned result
+  }
+
   if not reader.next() { return false }
   check_quotes(reader.row, reader.line)
   true
@@ -71,8 +76,14 @@ fn starts_with_date(cell: Str) -> Bool {
   time.Date.parse(cell.first_bytes("YYYY-MM-DD".size)) is not none
 }
 
+// The reader has come to the end of the file, and found this many rows on the way.
+spec fn has_read_all(row_count: Int) -> Bool {
+  last next_row returned false and next_row.calls.size == row_count + 1
+}
+
 pub fn parse_roots(text: Str) -> Roots {
-  // Each row that's decoded becomes one point, in order.
+  // Each row is decoded, and becomes one point, in order.
+  claim if succeeds { has_read_all(result.points.size) }
   claim if succeeds { result.points.size == csv.Reader.decode<RootsRow>.calls.size }
   claim before Roots.add(_, date, depth) {
     last csv.Reader.decode<RootsRow> returned row
@@ -93,7 +104,8 @@ pub fn parse_roots(text: Str) -> Roots {
 }
 
 pub fn parse_weather(text: Str) -> Weather {
-  // Each row that's decoded becomes one reading, in order.
+  // Each row is decoded, and becomes one reading, in order.
+  claim if succeeds { has_read_all(result.readings.size) }
   claim if succeeds {
     result.readings.size == csv.Reader.decode<WeatherRow>.calls.size
   }

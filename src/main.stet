@@ -45,6 +45,9 @@ table Exit    | code: u8 {
 type BadInput { file: Text, reason: Text }
 
 fn read_text(file: cli.File) -> Text {
+  // It passes on all that was read, and only fails if the read does.
+  claim if succeeds { io.read_text returned result } else { io.read_text failed _ }
+
   io.read_text(file.path()) catch e { fail BadInput { file: file.text(), reason: "{e.reason}" } }
 }
 

@@ -142,6 +142,13 @@ LedgerRow is csv.Csv
 
 // Every day's flows, as CSV.
 pub fn ledger(entries: [Entry]) -> Text {
+  // The writer is given each day's row, in order. How it writes them is only tested.
+  claim csv.Writer.write_record<LedgerRow>.calls.size == entries.size
+  claim before csv.Writer.write_record<LedgerRow>(_, row) {
+    entries.get(csv.Writer.write_record<LedgerRow>.calls.size) is some(entry)
+      and row == ledger_row(entry)
+  }
+
   var writer = csv.Writer.for_programs(',', line_ending: :lf)
   writer.write_header<LedgerRow>()
   for entry in entries {
@@ -162,6 +169,9 @@ fn ledger_row(entry: Entry) -> LedgerRow {
       - result.used_mm
       - result.drainage_mm
   claim result.date == entry.day.date and (result.short_mm > 0) == is_short(entry)
+
+  // The grower acts on these two, so it isn't enough that the row adds up.
+  claim result.irrigation_mm == entry.irrigation and result.short_mm == entry.shortfall()
 
   LedgerRow {
     date: entry.day.date,

@@ -15,16 +15,24 @@ awk 'BEGIN {
 }' > weather.csv
 printf 'date,root_depth_mm\n0000-01-01,0\n9999-12-31,1000000000\n' > roots.csv
 
-"$PROGRAM" roots.csv weather.csv --soil-holds 1000 --start-moisture 100 --deep-moisture 100 \
-  --allowable-depletion 50 --max-irrigation 1000000000 > out
+rootzone() {
+  "$PROGRAM" roots.csv weather.csv --soil-holds 1000 --start-moisture 100 --deep-moisture 100 \
+    --allowable-depletion 50 --max-irrigation 1000000000 "$@" > out
+}
 
 expect_line() {
   grep -qx -- "$1" out || { echo "expected '$1', but the report ends: $(tail -n 8 out)"; exit 1; }
 }
 
+rootzone
 expect_line 'No day falls short\.'
 # There are 3,652,425 days.
 expect_line '- Crop use  *3652425000000000\.00'
 # The dry half ends at the limit, with half of 500 million. After that, rain only matches use, and
 # the roots reach 500 million more.
 expect_line '= Stored at the end  *750000000\.00'
+
+rootzone --daily
+[ "$(wc -l < out)" -eq 3652426 ] || { echo "the ledger needs a header, and a row a day"; exit 1; }
+# With no roots yet, irrigation has to meet all of the first day's use.
+expect_line '0000-01-01,0.00,0.00,0.00,1000000000.00,0.00,1000000000.00,0.00,0.00,0.00,0.00,0.00'

@@ -110,6 +110,8 @@ fn stop(exit: Exit, message: Str) -> u8 {
 }
 
 fn main() -> u8 {
+  // Every run either refuses its options, or loads the season that they give.
+  claim cli.read<Options> returned _ or cli.report returned result
   claim after cli.read<Options>(_, _, _, _, _) returned options { load_season(options) called }
   claim if load_season failed _ { result == 2 and io.printed() == [] }
 

@@ -69,7 +69,7 @@ fn check_quotes(cells: [Text], line: Int) {
 }
 
 fn looks_like_row(line: Str) -> Bool {
-  line.has(',') and line.split(',').any(cell => starts_with_date(cell.trim()))
+  line.has(',') and line.split(',').any(cell => starts_with_date(cell))
 }
 
 fn starts_with_date(cell: Str) -> Bool {

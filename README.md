@@ -36,12 +36,12 @@ This sample has a hot spell that 5 mm a day can't match. The schedule starts ear
     - Drainage              5.43
     = Stored at the end    30.01
 
-Add `--daily` to get each day's water balance as CSV instead. The exit code is 0 if no day falls short, 1 if any does, 2 for bad input and 3 if the output couldn't be written.
+Add `--daily` to get each day's water balance as CSV instead. The exit code is 0 if no day falls short, 1 if any does, 2 for bad input and 3 if the output couldn't be written. If its reader goes away, as after `| head`, it ends quietly with 141.
 
 ## What you supply
 | Option | Meaning |
 |-|-|
-| `--soil-holds` | Millimeters of usable water that a meter of soil can hold, as a whole number |
+| `--soil-holds` | Millimeters of usable water that a meter of soil can hold, as a whole number from 1 to 1000 |
 | `--start-moisture` | How full the root zone is when the first day begins |
 | `--deep-moisture` | How full the soil below the roots is |
 | `--allowable-depletion` | The share that can be spent before the crop suffers |
@@ -61,13 +61,13 @@ The two files are CSV, like those in sample/. Columns can be in any order, and o
 
 A day **falls short** if it ends with more than the allowable depletion, or if the crop couldn't get all of its use. The figure beside it is how much more water would have saved that day. A deficit carries over, so don't add those figures up.
 
-Watering waits until another day's delay would cause a shortfall, or worsen one, on that day or later. It then refills the root zone as far as the equipment can, leaving out what later rain or the end of the season would make useless. **The weather is trusted to its last day,** and nothing is kept for afterward, so run it again when the forecast changes.
+Watering waits until another day's delay would cause a shortfall, or worsen one, on that day or later. It then refills the root zone as far as the equipment can, leaving out what later rain, newly reached soil or the end of the season would make useless. **The weather is trusted to its last day,** and nothing is kept for afterward, so run it again when the forecast changes.
 
 Root depth rounds down to a millimeter, and capacity and its shares to 0.01 mm. Nothing else is rounded.
 
 ## What's proved
 **From your figures to each day:**
-- Each option is used as the figure that it names. Each row, once it's decoded, is kept, in order, with its values unchanged.
+- Each option is used as the figure that it names. If a file is accepted, it was read to its end, and each row that the CSV library found in it is kept, in order, with the values that were decoded.
 - Root depth is known from the first root date on. It meets each given depth, lies on the straight line between them, stays at the last, and never shrinks.
 - The opening store, and each day's capacity, limit and newly reached soil, follow from that depth and the soil figures, rounded as above. Each day has the rain and use that were given for it.
 - The books only take from the soil what it had. By any day, newly reached soil has brought the deep soil's moisture for the layer that the roots have grown through, to within 0.02 mm in all. With the opening store, that's never more than the root zone can hold.
@@ -86,6 +86,7 @@ Root depth rounds down to a millimeter, and capacity and its shares to 0.01 mm. 
 **The output,** for a run that has valid options and finishes:
 - What's printed is the report on that schedule, or its ledger with `--daily`, and nothing else.
 - The report's tables are given every day that falls short and no other, and every watering, in order and with their amounts. The headline is given the counts of both.
+- The ledger's writer is given a row for each day, in order, with that day's date, irrigation and shortfall.
 - The water balance's lines add up by their signs, and so do the figures for each row of the ledger.
 - The exit code is 1 if any day falls short and 0 if none does, unless the output couldn't be written. If a file is refused, it's 2 and nothing goes to standard output.
 
@@ -93,8 +94,8 @@ No index, sum or range check in the program's own code can fail.
 
 ## What's only tested
 The proofs begin at the decoded options and rows, and end at the cells of each table. These lie outside them:
-- Reading the command line and the files, splitting the files into rows and values, and wording a refusal.
-- Wording the headline, laying out the tables, putting each total under its own label, and writing the ledger as CSV, with a row for each day and each figure in its own column.
+- Reading the command line and the files, splitting the files into rows and values, and wording a refusal. So it's only tested that a good file is accepted, that spaces change nothing, and that stray quotes can't hide a row.
+- Wording the headline, laying out the tables, putting each total under its own label, and writing the ledger as CSV, with each figure in its own column.
 - That the libraries for those jobs never crash, and that there's enough memory. The program stops if the CSV library can't write a row, which is checked at run time.
 
-The whole report and ledger are compared with a plain model on generated seasons. Those have root dates from a day to three weeks apart, may begin after the first root date, and cross months, years and leap days. Small seasons are compared with every possible schedule. The largest season, of 10,000 years, is run through the built program.
+The whole report and ledger are compared with a plain model on generated seasons. Those have root dates from a day to three weeks apart, may begin after the first root date, and cross months, years and leap days. Small seasons are compared with every possible schedule. Generated files try notes, quotes, spaces and missing columns. The largest season, of 10,000 years, is run through the built program.

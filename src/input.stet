@@ -12,7 +12,7 @@ RootsRow is csv.Csv
 data WeatherRow { date: time.Date, rain_mm: Water, use_mm: Water }
 WeatherRow is csv.Csv
 
-// A mistake that the CSV library has no way to see.
+// A row or a header that is valid CSV, but can't be used.
 pub data BadRow { line: Int, reason: Text }
 
 BadRow is Shown {

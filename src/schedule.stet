@@ -10,13 +10,22 @@ import ./tank { Day, Entry }
 import ./water { Water }
 
 // Whether `entries` is one way to get through the season with this equipment: it has every day,
-// each opens with what the one before left, and none gets more than `max_irrigation`.
+// each opens with what the one before left, and each gets the irrigation that was given for it, or
+// else no more than `max_irrigation`.
 pub spec fn is_feasible(entries: [Entry], season: Season, max_irrigation: Water) -> Bool {
   entries.size == season.days.size and every i in 0..entries.size {
     entries[i].day == season.days[i]
       and entries[i].opening == stored_before(entries, i, season)
-      and entries[i].irrigation <= max_irrigation
+      and match season.days[i].given_irrigation {
+        some(given) => entries[i].irrigation == given
+        none => entries[i].irrigation <= max_irrigation
+      }
   }
+}
+
+// Whether the day has a watering that the grower didn't give.
+spec fn is_scheduled(entry: Entry) -> Bool {
+  entry.day.given_irrigation is none and entry.irrigation > 0
 }
 
 pub spec fn stored_before(entries: [Entry], i: Int, season: Season) -> Water {
@@ -27,8 +36,10 @@ pub fn plan(season: Season, max_irrigation: Water) -> List<Entry> {
   claim is_feasible(result, season, max_irrigation)
   claim every i in 0..result.size { follows_reserves(result[i], season.days, i, max_irrigation) }
 
-  // Nothing drains on a day that's watered.
-  claim every entry in result { entry.irrigation == 0 or entry.drained == 0 }
+  // Nothing drains on a day that the schedule chose to water.
+  claim every entry in result {
+    if is_scheduled(entry) { entry.drained == 0 }
+  }
 
   triggers = reserves(season.days, max_irrigation)
   targets = reserves(season.days, 0)
@@ -54,12 +65,14 @@ fn irrigation_for(
 ) -> Water {
   require trigger <= target
 
+  if day.given_irrigation is some(given) { return given }
   unwatered = opening + day.net_gain()
   if unwatered < trigger { min(target - unwatered, max_irrigation) } else { 0 }
 }
 
 // For each day, the least that it can end with so that no day from then on falls short, if each
-// later day gets `daily_irrigation`. Where even a full tank isn't enough, it's a full tank.
+// later day gets its given irrigation, or else `daily_irrigation`. Where even a full tank isn't
+// enough, it's a full tank.
 fn reserves(days: [Day], daily_irrigation: Water) -> List<Water> {
   claim result.size == days.size
   claim every i in 0..days.size { result[i] == reserve(days, i, daily_irrigation) }
@@ -71,7 +84,8 @@ fn reserves(days: [Day], daily_irrigation: Water) -> List<Water> {
     }
 
     day = days[next - 1]
-    needed = levels[next] - days[next].net_gain() - daily_irrigation
+    irrigation = days[next].given_irrigation else daily_irrigation
+    needed = levels[next] - days[next].net_gain() - irrigation
     levels[next - 1] = max(day.safe_level(), min(needed, day.capacity))
   }
 

@@ -14,6 +14,11 @@ fn season_of(weather: [(Water, Water)]) -> Season {
 
 fn dry_season(demands: [Water]) -> Season { season_of(demands.map(demand => (Water(0), demand))) }
 
+fn Season.giving(take self, day: Int, amount: Water) -> Season {
+  @days[day].given_irrigation = amount
+  self
+}
+
 fn irrigations(entries: [Entry]) -> List<Water> { entries.map(entry => entry.irrigation) }
 fn shortfalls(entries: [Entry]) -> List<Millimeters> { entries.map(entry => entry.shortfall()) }
 
@@ -45,10 +50,36 @@ test "meets a hopeless hot spell with a full tank, and catches up afterward" {
   expect shortfalls(entries) == [0, 0, 10, 6, 2, 0]
 }
 
+test "given irrigation is applied exactly, even if it drains or isn't enough" {
+  entries = plan(dry_season([5, 30]).giving(0, 8).giving(1, 1), 100)
+  expect irrigations(entries) == [8, 1]
+  expect entries[0].drained == 3
+  expect shortfalls(entries) == [0, 9]
+}
+
+test "waters ahead of days off" {
+  entries = plan(dry_season([8, 8, 8, 8]).giving(2, 0).giving(3, 0), 100)
+  expect irrigations(entries) == [0, 12, 0, 0]
+}
+
+test "leaves room for booked water, as it does for rain" {
+  entries = plan(dry_season([20, 5, 5, 0, 20]).giving(3, 60), 100)
+  expect irrigations(entries) == [0, 10, 0, 60, 0]
+}
+
 // These are whole hundredths of a millimeter, and so few that every schedule can be tried.
 type Few = Int where 0 <= it <= 3
 type Several = Int where 0 <= it <= 7
-data SmallDay { safe_level: Few, allowable: Several, new_soil: Few, rain: Few, demand: Several }
+
+data SmallDay {
+  safe_level: Few,
+  allowable: Several,
+  new_soil: Few,
+  rain: Few,
+  demand: Several,
+  given: Several?,
+}
+
 type SmallDays = List<SmallDay> where it.size <= 5
 
 // A plain model of the tank, which gives each day's shortfall under a schedule.
@@ -63,11 +94,13 @@ fn model_shortfalls(opening: Int, days: [SmallDay], schedule: [Int]) -> List<Int
   missing
 }
 
-fn all_schedules(day_count: Int, limit: Int) -> List<List<Int>> {
-  if day_count == 0 { return [[]] }
+fn all_schedules(days: [SmallDay], limit: Int) -> List<List<Int>> {
+  last = days.last() else return [[]]
   var schedules = List<List<Int>>()
-  for shorter in all_schedules(day_count - 1, limit) {
-    for amount in 0..=limit { schedules.push(shorter + [amount]) }
+  for shorter in all_schedules(days[..days.size - 1], limit) {
+    for amount in (last.given else 0)..=(last.given else limit) {
+      schedules.push(shorter + [amount])
+    }
   }
 
   schedules
@@ -81,6 +114,7 @@ fn plan_small(opening: Several, small_days: [SmallDay], limit: Few) -> List<Entr
     new_soil_water: Water.units(day.new_soil),
     rain: Water.units(day.rain),
     demand: Water.units(day.demand),
+    given_irrigation: day.given.map(given => Water.units(given)),
   })
 
   plan(Season { opening: Water.units(opening), days }, Water.units(limit))
@@ -96,7 +130,7 @@ test "no other schedule does better on any day, or as well with less water" (
   missing = model_shortfalls(opening, small_days, planned)
   expect entries.map(entry => entry.shortfall().units) == missing
 
-  schedules = all_schedules(small_days.size, limit)
+  schedules = all_schedules(small_days, limit)
   expect schedules.has(planned)
   for other in schedules {
     other_missing = model_shortfalls(opening, small_days, other)
@@ -113,12 +147,12 @@ test "a watering that's put off for a day leaves some day shorter" (
   planned = plan_small(opening, small_days, limit).map(entry => entry.irrigation.units)
   missing = model_shortfalls(opening, small_days, planned)
   for i, amount in planned {
-    if amount == 0 { continue }
+    if amount == 0 or small_days[i].given is not none { continue }
 
     // The best that can be done after skipping a day is to run flat out.
     var delayed = copy planned
     for later in i..delayed.size {
-      delayed[later] = if later == i { 0 } else { limit }
+      delayed[later] = if later == i { 0 } else { small_days[later].given else limit }
     }
 
     expect model_shortfalls(opening, small_days, delayed).sum() > missing.sum()

@@ -1,4 +1,5 @@
-// Compares the plan with a rival: any other way to water the same season with the same equipment.
+// Compares the plan with a rival: any other way to water the same season with the same equipment,
+// that keeps the given irrigation.
 part of schedule
 
 // No rival leaves any day less short. So a day only falls short if nothing could have saved it.
@@ -30,7 +31,7 @@ pub proof fn no_rival_uses_less(season: Season, max_irrigation: Water, rival: [E
 // it, ends up shorter on that day or a later one, whatever else it does.
 pub proof fn no_watering_can_wait(season: Season, max_irrigation: Water, rival: [Entry], i: Int) {
   require is_feasible(rival, season, max_irrigation), 0 <= i < season.days.size
-  require plan(season, max_irrigation)[i].irrigation > 0
+  require is_scheduled(plan(season, max_irrigation)[i])
   require rival[i].irrigation == 0, rival[i].opening <= plan(season, max_irrigation)[i].opening
   claim not protects_as_well(rival, plan(season, max_irrigation), from: i)
 
@@ -44,8 +45,9 @@ pub proof fn no_watering_can_wait(season: Season, max_irrigation: Water, rival: 
 // the next watering only comes after the tank has been full.
 pub proof fn no_watering_stops_short(season: Season, max_irrigation: Water, i: Int, later: Int) {
   require 0 <= i < later < season.days.size
-  require 0 < plan(season, max_irrigation)[i].irrigation < max_irrigation
-  require plan(season, max_irrigation)[later].irrigation > 0
+  require is_scheduled(plan(season, max_irrigation)[i])
+  require plan(season, max_irrigation)[i].irrigation < max_irrigation
+  require is_scheduled(plan(season, max_irrigation)[later])
   claim not is_never_full(plan(season, max_irrigation), i, later)
 
   planned = plan(season, max_irrigation)
@@ -64,20 +66,23 @@ spec fn protects_as_well(rival: [Entry], planned: [Entry], from: Int) -> Bool {
 
 spec fn applied(entries: [Entry]) -> Int { entries.sum(entry => entry.irrigation.units) }
 
-// What day i has to end with, if each later day gets `daily_irrigation`.
+// What day i has to end with, if each later day that's left open gets `daily_irrigation`.
 spec fn reserve(days: [Day], i: Int, daily_irrigation: Water) -> Water {
   claim if 0 <= i < days.size { days[i].safe_level() <= result <= days[i].capacity }
   decreases days.size - i
 
   day = days.get(i) else return 0
   next = days.get(i + 1) else return day.safe_level()
-  needed = reserve(days, i + 1, daily_irrigation) - next.net_gain() - daily_irrigation
+  irrigation = next.given_irrigation else daily_irrigation
+  needed = reserve(days, i + 1, daily_irrigation) - next.net_gain() - irrigation
   max(day.safe_level(), min(needed, day.capacity))
 }
 
 spec fn follows_reserves(entry: Entry, days: [Day], i: Int, max_irrigation: Water) -> Bool {
   unwatered = entry.opening + entry.day.net_gain()
-  if unwatered < reserve(days, i, max_irrigation) {
+  if entry.day.given_irrigation is some(given) {
+    entry.irrigation == given
+  } else if unwatered < reserve(days, i, max_irrigation) {
     entry.irrigation == min(reserve(days, i, 0) - unwatered, max_irrigation)
   } else {
     entry.irrigation == 0
@@ -154,9 +159,10 @@ proof fn spends_no_more(
 // A watering that reaches its target lasts, with no other, until the tank is full.
 proof fn coasts(season: Season, max_irrigation: Water, planned: [Entry], i: Int, later: Int) {
   require is_plan(planned, season, max_irrigation), 0 <= i <= later < season.days.size
-  require 0 < planned[i].irrigation < max_irrigation, is_never_full(planned, i, later)
+  require is_scheduled(planned[i]), planned[i].irrigation < max_irrigation
+  require is_never_full(planned, i, later)
   claim planned[later].closing >= reserve(season.days, later, 0)
-  claim if later > i { planned[later].irrigation == 0 }
+  claim if later > i { not is_scheduled(planned[later]) }
 
   if later > i { coasts(season, max_irrigation, planned, i, later - 1) }
 }

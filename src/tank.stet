@@ -2,14 +2,15 @@
 import time
 import ./water { Millimeters, Water }
 
-// All that is known about a day before anyone decides whether to irrigate.
+// All that is known about a day before the schedule decides whether to irrigate.
 pub data Day {
   date: time.Date,
   capacity: Water,
   allowable_depletion: Water,
   new_soil_water: Water,  // what was already in the soil that the roots reached today
   rain: Water,
-  demand: Water,  // what the crop uses, if the water is there
+  demand: Water,                    // what the crop uses, if the water is there
+  given_irrigation: Water? = none,  // exactly what the day gets, if the grower has settled that
 } where allowable_depletion <= capacity
 
 // The least that the tank can hold at the end of the day without the crop suffering.

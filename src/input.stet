@@ -9,8 +9,10 @@ import ./weather { Reading, Weather }
 data RootsRow { date: time.Date, root_depth_mm: Depth }
 RootsRow is csv.Csv
 
-data WeatherRow { date: time.Date, rain_mm: Water, use_mm: Water }
+data WeatherRow { date: time.Date, rain_mm: Water, use_mm: Water, irrigation_mm: Water? }
 WeatherRow is csv.Csv
+
+const irrigation_column = "irrigation_mm"
 
 // A row or a header that is valid CSV, but can't be used.
 pub data BadRow { line: Int, reason: Text }
@@ -34,12 +36,11 @@ fn tidy(text: Str) -> Text {
 }
 
 // An empty file needs no header, and has no rows.
-fn read_header<Row: csv.Csv>(text: Str) -> csv.Reader {
+fn read_header(text: Str, columns: [Text]) -> csv.Reader {
   var reader = csv.named_reader(text, ',')
   check_quotes(reader.names, reader.line)
   reader.rename_columns(name => name.trim())
 
-  columns = csv.column_names<Row>()
   missing = columns.first_where(column => not reader.names.has(column))
   if missing is some(column) and not reader.names.is_empty() {
     reason = "expected a header such as {columns.join(",")}, but found no {column} column"
@@ -92,7 +93,7 @@ pub fn parse_roots(text: Str) -> Roots {
   }
 
   tidied = tidy(text)
-  var parsed = Roots(), reader = read_header<RootsRow>(tidied)
+  var parsed = Roots(), reader = read_header(tidied, csv.column_names<RootsRow>())
   while next_row(edit reader) {
     row = reader.decode<RootsRow>(trimmed)
     parsed.add(row.date, row.root_depth_mm) catch problem {
@@ -112,14 +113,26 @@ pub fn parse_weather(text: Str) -> Weather {
 
   claim before Weather.add(_, reading) {
     last csv.Reader.decode<WeatherRow> returned row
-      and reading == Reading { date: row.date, rain: row.rain_mm, demand: row.use_mm }
+      and reading.date == row.date
+      and reading.rain == row.rain_mm
+      and reading.demand == row.use_mm
+      and reading.irrigation == row.irrigation_mm
   }
 
   tidied = tidy(text)
-  var parsed = Weather(), reader = read_header<WeatherRow>(tidied)
+  required = csv.column_names<WeatherRow>().filter(column => column != irrigation_column)
+  options = csv.RecordOptions { ..trimmed, allow_missing: [irrigation_column] }
+  var parsed = Weather(), reader = read_header(tidied, required)
   while next_row(edit reader) {
-    row = reader.decode<WeatherRow>(trimmed)
-    parsed.add(Reading { date: row.date, rain: row.rain_mm, demand: row.use_mm }) catch gap {
+    row = reader.decode<WeatherRow>(options)
+    reading = Reading {
+      date: row.date,
+      rain: row.rain_mm,
+      demand: row.use_mm,
+      irrigation: row.irrigation_mm,
+    }
+
+    parsed.add(reading) catch gap {
       reason = "expected the day after {gap.previous}, but found {gap.found}"
       fail BadRow { line: reader.line, reason }
     }

@@ -30,6 +30,17 @@ test "an amount is never guessed or rounded" {
   expect roots_error("2027-05-01,0.3") == "root_depth_mm: must be a whole number, on line 2"
 }
 
+test "irrigation is written like rain, except that a cell may be empty" {
+  header = "date,rain_mm,use_mm,irrigation_mm"
+  empty = each("", " ", "\"\"", "\" \"")
+  text = "{header}\n2027-05-01,0,2, 1.5\n2027-05-02,0,2,{empty}\n2027-05-03,0,2,0"
+  expect parse_weather(text).readings.map(day => day.irrigation) == [1.5, none, 0]
+  expect weather_error("2027-05-01,0,2,-1", header)
+    == "irrigation_mm: must be 0 to 1000000000, on line 2"
+  expect weather_error("2027-05-01,0,2,{each("2.345", "none", "null", "-")}", header)
+    == "irrigation_mm: must be a number with at most 2 decimal places, on line 2"
+}
+
 test "a malformed row is refused" {
   expect weather_error("2027-02-29,0,2") == "date: must be a date, such as 2026-01-02, on line 2"
   expect weather_error("2027-05-01,0,2,5")

@@ -16,7 +16,7 @@ import ./water { Water }
 // Says when to irrigate and how much, and names the days that fall short even so.
 data Options {
   roots: cli.File,  // a CSV file with the columns date and root_depth_mm
-  weather: cli.File,  // a CSV file with the columns date, rain_mm and use_mm
+  weather: cli.File,  // a CSV file with the columns date, rain_mm, use_mm and maybe irrigation_mm
   soil_holds: MillimetersPerMeter,  // mm of usable water that a meter of soil can hold
   start_moisture: Percent,  // how full the root zone is when the first day begins
   deep_moisture: Percent,  // how full the soil below the roots is
@@ -75,6 +75,7 @@ fn load_season(options: Options) -> Season {
       or input.parse_roots failed _
       or input.parse_weather failed _
       or Season.new failed _
+      or Season.check_bookings failed _
   }
 
   roots_text = read_text(options.roots)
@@ -94,7 +95,7 @@ fn load_season(options: Options) -> Season {
     allowable_depletion: options.allowable_depletion,
   }
 
-  Season(soil, roots, weather) catch problem {
+  season = Season(soil, roots, weather) catch problem {
     fail match problem {
       :no_weather => BadInput { file: options.weather.text(), reason: "there are no days" }
       :no_root_depth(date) => BadInput {
@@ -103,6 +104,13 @@ fn load_season(options: Options) -> Season {
       }
     }
   }
+
+  season.check_bookings(options.max_irrigation) catch booking {
+    reason = "the {booking.amount} mm booked for {booking.date} is more than --max-irrigation"
+    fail BadInput { file: options.weather.text(), reason }
+  }
+
+  season
 }
 
 fn stop(exit: Exit, message: Str) -> u8 {

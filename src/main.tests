@@ -159,6 +159,52 @@ test "--daily prints each day's balance" with scenarios {
   })
 }
 
+// Runs a tank of 20 mm that starts full and may lose 10. Each day is its rain, use and irrigation,
+// from 1 June.
+fn run_june(days: [Str], options: Str) -> CommandResult {
+  var weather = "date,rain_mm,use_mm,irrigation_mm\n"
+  for i, day in days { weather.add("2027-06-0{i + 1},{day}\n") }
+  write_file("weather.csv", weather)
+  write_file("roots.csv", "date,root_depth_mm\n2027-06-01,200\n")
+  run_command(
+    "roots.csv weather.csv --soil-holds 100 --start-moisture 100 --deep-moisture 50"
+      + " --allowable-depletion 50 {options}"
+  )
+}
+
+test "waters ahead of days off" with scenarios {
+  stdout = """
+    2027-06-01 to 2027-06-05: irrigate on 3 days.
+    No day falls short.
+
+    Irrigate on    mm
+    2027-06-01   4.00
+    2027-06-02   4.00
+    2027-06-05   2.00
+
+    Water balance             mm
+      Stored at the start  20.00
+    + Rain                  0.00
+    + Irrigation           10.00
+    + Newly reached soil    0.00
+    - Crop use             20.00
+    - Drainage              0.00
+    = Stored at the end    10.00
+
+    """
+  with_tool(() => {
+    expect run_june(["0,4,", "0,4,", "0,4,0.00", "0,4,0.00", "0,4,"], "--max-irrigation 5.00")
+      == CommandResult { stdout }
+  })
+}
+
+test "a booking can't be more than the equipment can apply" with scenarios {
+  with_tool(() => {
+    expect run_june(["0,4,5", "0,4,", "0,4,5.01"], "--max-irrigation 5")
+      == refusal("weather.csv: the 5.01 mm booked for 2027-06-03 is more than --max-irrigation")
+  })
+}
+
 type Hundredths = Int where 0 <= it <= 1500
 type Growth = Int where 0 <= it <= 200
 type DayCount = Int where 0 <= it <= 20

@@ -10,6 +10,8 @@ pub data Season { opening: Water, days: List<Day> }
 
 pub type Problem = no_weather | no_root_depth(time.Date)
 
+pub data Overbooked { date: time.Date, amount: Water }
+
 // Whether the opening store, and each day's tank, are what the grower's figures say.
 pub spec fn follows_figures(season: Season, soil: Soil, roots: Roots) -> Bool {
   season.days.size > 0
@@ -38,7 +40,10 @@ pub fn Season.new(soil: Soil, roots: Roots, weather: Weather) -> Season {
   claim if succeeds {
     result.days.size == weather.readings.size and every i, day in result.days {
       reading = weather.readings[i]
-      day.date == reading.date and day.rain == reading.rain and day.demand == reading.demand
+      day.date == reading.date
+        and day.rain == reading.rain
+        and day.demand == reading.demand
+        and day.given_irrigation == reading.irrigation
     }
   }
 
@@ -63,12 +68,24 @@ pub fn Season.new(soil: Soil, roots: Roots, weather: Weather) -> Season {
       new_soil_water: soil.water_between(reached, depth),
       rain: reading.rain,
       demand: reading.demand,
+      given_irrigation: reading.irrigation,
     })
 
     reached = depth
   }
 
   Season { opening: share(soil.capacity(start_depth), soil.start_moisture), days }
+}
+
+// Fails at the first booking that's more than the equipment can apply.
+pub fn Season.check_bookings(self, max_irrigation: Water) {
+  claim fails == @days.any(day => day.given_irrigation is some(amount) and amount > max_irrigation)
+
+  for day in @days {
+    if day.given_irrigation is some(amount) and amount > max_irrigation {
+      fail Overbooked { date: day.date, amount }
+    }
+  }
 }
 
 // The books only take from the soil what it had. By any day, all that it has brought is the deep

@@ -1,10 +1,10 @@
-// Rain and crop use, for an unbroken run of days.
+// Rain, crop use and any given irrigation, for an unbroken run of days.
 import time { epoch_day }
 import ./water { Water }
 
 pub const calendar_days = 3_652_425  // in the years 0 to 9999
 
-pub data Reading { date: time.Date, rain: Water, demand: Water }
+pub data Reading { date: time.Date, rain: Water, demand: Water, irrigation: Water? = none }
 
 pub type Weather { pub readonly readings: List<Reading> }
   // A day that was missed or repeated would have its water lost or counted twice.

@@ -22,6 +22,7 @@ data Options {
   deep_moisture: Percent,  // how full the soil below the roots is
   allowable_depletion: Percent,  // the share of capacity that can be spent before the crop suffers
   max_irrigation: Water,  // the most that the equipment can apply in a day
+  end_moisture: Percent = 0,  // how full the root zone should be when the last day ends
   daily: Bool,  // print each day's water balance as CSV, in place of the report
 }
 
@@ -32,7 +33,8 @@ Options is cli.Cli {
   start_moisture as "--start-moisture PERCENT",
   deep_moisture as "--deep-moisture PERCENT",
   allowable_depletion as "--allowable-depletion PERCENT",
-  max_irrigation as "--max-irrigation MM"
+  max_irrigation as "--max-irrigation MM",
+  end_moisture as "--end-moisture PERCENT"
 }
 
 table Exit    | code: u8 {
@@ -60,6 +62,7 @@ fn load_season(options: Options) -> Season {
         and soil.start_moisture == options.start_moisture
         and soil.deep_moisture == options.deep_moisture
         and soil.allowable_depletion == options.allowable_depletion
+        and soil.end_moisture == options.end_moisture
         and any read_text(file) returned text {
           file == options.roots and input.parse_roots(text) returned roots
         }
@@ -93,6 +96,7 @@ fn load_season(options: Options) -> Season {
     start_moisture: options.start_moisture,
     deep_moisture: options.deep_moisture,
     allowable_depletion: options.allowable_depletion,
+    end_moisture: options.end_moisture,
   }
 
   season = Season(soil, roots, weather) catch problem {
@@ -129,7 +133,7 @@ fn main() -> u8 {
     expected = if options.daily {
       report.ledger(entries)
     } else {
-      report.summary(entries, Balance(season, entries))
+      report.summary(season, entries, Balance(season, entries))
     }
 
     if io.with_stdout failed _ {
@@ -146,7 +150,7 @@ fn main() -> u8 {
   output = if options.daily {
     report.ledger(entries)
   } else {
-    report.summary(entries, Balance(season, entries))
+    report.summary(season, entries, Balance(season, entries))
   }
 
   io.with_stdout(add => add(output)) catch e {

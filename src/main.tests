@@ -126,6 +126,8 @@ test "a figure that's missing or out of range is refused" with scenarios {
     (arguments(allowable_depletion: "101"), "--allowable-depletion"),
     (arguments(max_irrigation: "-1"), "--max-irrigation"),
     (arguments().replace("--deep-moisture 60", ""), "--deep-moisture"),
+    ("{arguments()} --end-moisture 0.5", "--end-moisture"),
+    ("{arguments()} --end-moisture 101", "--end-moisture"),
   )
 
   with_tool(() => {
@@ -202,6 +204,67 @@ test "a booking can't be more than the equipment can apply" with scenarios {
   with_tool(() => {
     expect run_june(["0,4,5", "0,4,", "0,4,5.01"], "--max-irrigation 5")
       == refusal("weather.csv: the 5.01 mm booked for 2027-06-03 is more than --max-irrigation")
+  })
+}
+
+test "counts on a booking to reach the end moisture" with scenarios {
+  stdout = """
+    2027-06-01 to 2027-06-05: irrigate on 2 days.
+    No day falls short.
+
+    Irrigate on    mm
+    2027-06-03   8.00
+    2027-06-04   6.00
+
+    Water balance             mm
+      Stored at the start  20.00
+    + Rain                  0.00
+    + Irrigation           14.00
+    + Newly reached soil    0.00
+    - Crop use             20.00
+    - Drainage              0.00
+    = Stored at the end    14.00
+
+    """
+  days: List<Str> = ["0,4,", "0,4,", "0,4,", "0,4,6.00", "0,4,"]
+  with_tool(() => {
+    expect run_june(days, "--max-irrigation 12.00 --end-moisture 70") == CommandResult { stdout }
+  })
+}
+
+test "a missed end moisture is reported, but isn't a short day" with scenarios {
+  stdout = """
+    2027-06-01 to 2027-06-03: irrigate on 2 days.
+    No day falls short.
+    The last day ends 4.00 mm below the end moisture.
+
+    Irrigate on    mm
+    2027-06-01   2.00
+    2027-06-02   2.00
+
+    Water balance             mm
+      Stored at the start  20.00
+    + Rain                  0.00
+    + Irrigation            4.00
+    + Newly reached soil    0.00
+    - Crop use             12.00
+    - Drainage              0.00
+    = Stored at the end    12.00
+
+    """
+  with_tool(() => {
+    expect run_june(["0,4,", "0,4,", "0,4,0.00"], "--max-irrigation 2.00 --end-moisture 80")
+      == CommandResult { stdout }
+  })
+}
+
+test "an end moisture below the usual limit is only missed by what's lacking of it" with scenarios {
+  with_tool(() => {
+    expect run_june(["0,16,"], "--max-irrigation 0 --end-moisture 30").stdout.lines()[2]
+      == "The last day ends 2.00 mm below the end moisture."
+    expect run_june(["0,25,"], "--max-irrigation 0 --end-moisture 30").stdout.lines()[2]
+      == "The last day ends 6.00 mm below the end moisture."
+    expect run_june(["0,14,"], "--max-irrigation 0 --end-moisture 30").stdout.lines()[2] == ""
   })
 }
 

@@ -3,26 +3,28 @@ import csv
 import time
 import unicode
 import ./balance { Balance }
+import ./season { Season }
 import ./tank { Entry, is_short }
 import ./water { Millimeters }
 
 data Row { label: Text, amount: Millimeters }
 
-pub fn summary(entries: [Entry], total: Balance) -> Text {
+pub fn summary(season: Season, entries: [Entry], total: Balance) -> Text {
   require not entries.is_empty()
 
   // The headline counts the days, and each list is left out only if it has none.
   spec watered_days = entries.count(entry => entry.irrigation > 0)
   spec short_days = entries.count(entry => is_short(entry))
   claim result.bytes
-    == headline(entries, watered_days, short_days).bytes
+    == headline(entries, watered_days, short_days, season.end_miss(total.closing)).bytes
       + after_gap(section("Irrigate on", "mm", watering_rows(entries)), watered_days > 0)
       + after_gap(section("Falls short on", "by mm", shortfall_rows(entries)), short_days > 0)
       + after_gap(section("Water balance", "mm", balance_rows(total)), true)
 
   waterings = watering_rows(entries)
   shortfalls = shortfall_rows(entries)
-  var sections: List<Text> = [headline(entries, waterings.size, shortfalls.size)]
+  end_miss = season.end_miss(total.closing)
+  var sections: List<Text> = [headline(entries, waterings.size, shortfalls.size, end_miss)]
   if not waterings.is_empty() { sections.push(section("Irrigate on", "mm", waterings)) }
   if not shortfalls.is_empty() {
     sections.push(section("Falls short on", "by mm", shortfalls))
@@ -64,7 +66,7 @@ spec fn names_each(rows: [Row], entries: [Entry]) -> Bool {
   rows.size == entries.size and every i, row in rows { row.label == "{entries[i].day.date}" }
 }
 
-fn headline(entries: [Entry], watered_days: Int, short_days: Int) -> Text {
+fn headline(entries: [Entry], watered_days: Int, short_days: Int, end_miss: Millimeters) -> Text {
   require not entries.is_empty()
 
   dates = "{entries[0].day.date} to {entries[entries.size - 1].day.date}"
@@ -80,7 +82,12 @@ fn headline(entries: [Entry], watered_days: Int, short_days: Int) -> Text {
     "The equipment can't keep up: {short_days.with_noun("day falls", "days fall")} short."
   }
 
-  "{dates}: {watering}.\n{verdict}\n"
+  var text = "{dates}: {watering}.\n{verdict}\n"
+  if end_miss > 0 {
+    text.add("The last day ends {end_miss} mm below the end moisture.\n")
+  }
+
+  text
 }
 
 fn balance_rows(total: Balance) -> List<Row> {

@@ -7,7 +7,7 @@ part schedule_proofs
 
 import ./season { Season }
 import ./tank { Day, Entry }
-import ./water { Water }
+import ./water { Millimeters, Water }
 
 // Whether `entries` is one way to get through the season with this equipment: it has every day,
 // each opens with what the one before left, and each gets the irrigation that was given for it, or
@@ -34,15 +34,15 @@ pub spec fn stored_before(entries: [Entry], i: Int, season: Season) -> Water {
 
 pub fn plan(season: Season, max_irrigation: Water) -> List<Entry> {
   claim is_feasible(result, season, max_irrigation)
-  claim every i in 0..result.size { follows_reserves(result[i], season.days, i, max_irrigation) }
+  claim every i in 0..result.size { follows_reserves(result[i], season, i, max_irrigation) }
 
   // Nothing drains on a day that the schedule chose to water.
   claim every entry in result {
     if is_scheduled(entry) { entry.drained == 0 }
   }
 
-  triggers = reserves(season.days, max_irrigation)
-  targets = reserves(season.days, 0)
+  triggers = reserves(season, max_irrigation)
+  targets = reserves(season, 0)
   var entries = List<Entry>(), stored = season.opening
   for i, day in season.days {
     irrigation = irrigation_for(day, stored, triggers[i], targets[i], max_irrigation)
@@ -55,7 +55,7 @@ pub fn plan(season: Season, max_irrigation: Water) -> List<Entry> {
 }
 
 // Below `trigger`, watering can't be put off for another day. Above `target`, more water would
-// only drain or be left over.
+// only drain or be left over, beyond the end level.
 fn irrigation_for(
   day: Day,
   opening: Water,
@@ -70,23 +70,24 @@ fn irrigation_for(
   if unwatered < trigger { min(target - unwatered, max_irrigation) } else { 0 }
 }
 
-// For each day, the least that it can end with so that no day from then on falls short, if each
-// later day gets its given irrigation, or else `daily_irrigation`. Where even a full tank isn't
-// enough, it's a full tank.
-fn reserves(days: [Day], daily_irrigation: Water) -> List<Water> {
-  claim result.size == days.size
-  claim every i in 0..days.size { result[i] == reserve(days, i, daily_irrigation) }
+// For each day, the least that it can end with so that no day from then on falls short and the end
+// level is reached, if each later day gets its given irrigation, or else `daily_irrigation`. Where
+// even a full tank isn't enough, it's a full tank.
+fn reserves(season: Season, daily_irrigation: Water) -> List<Water> {
+  claim result.size == season.days.size
+  claim every i in 0..result.size { result[i] == reserve(season, i, daily_irrigation) }
 
-  var levels = days.map(day => day.safe_level())
-  for next in reverse 1..days.size {
-    invariant every i in max(next - 1, 0)..days.size {
-      levels[i] == reserve(days, i, daily_irrigation)
+  var levels = List.filled(season.days.size, Water(0)), needed: Millimeters = season.end_level
+  for at, day in reverse season.days {
+    invariant if at > 0 {
+      reserve(season, at - 1, daily_irrigation)
+        == max(season.days[at - 1].safe_level(), min(needed, season.days[at - 1].capacity))
     }
 
-    day = days[next - 1]
-    irrigation = days[next].given_irrigation else daily_irrigation
-    needed = levels[next] - days[next].net_gain() - irrigation
-    levels[next - 1] = max(day.safe_level(), min(needed, day.capacity))
+    invariant every i in at..levels.size { levels[i] == reserve(season, i, daily_irrigation) }
+
+    levels[at] = max(day.safe_level(), min(needed, day.capacity))
+    needed = levels[at] - day.net_gain() - (day.given_irrigation else daily_irrigation)
   }
 
   levels

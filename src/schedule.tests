@@ -67,6 +67,16 @@ test "leaves room for booked water, as it does for rain" {
   expect irrigations(entries) == [0, 10, 0, 60, 0]
 }
 
+test "the end level is a reason not to wait, and the water for it is kept" {
+  season = Season { ..dry_season([4, 4, 4, 4]), end_level: 45 }
+  expect irrigations(plan(season, 5)) == [0, 5, 5, 1]
+  expect irrigations(plan(season, 100)) == [0, 0, 0, 11]
+}
+
+test "a low end level doesn't lower the usual limit" {
+  expect irrigations(plan(Season { ..dry_season([20, 3, 3]), end_level: 10 }, 100)) == [0, 6, 0]
+}
+
 // These are whole hundredths of a millimeter, and so few that every schedule can be tried.
 type Few = Int where 0 <= it <= 3
 type Several = Int where 0 <= it <= 7
@@ -82,8 +92,9 @@ data SmallDay {
 
 type SmallDays = List<SmallDay> where it.size <= 5
 
-// A plain model of the tank, which gives each day's shortfall under a schedule.
-fn model_shortfalls(opening: Int, days: [SmallDay], schedule: [Int]) -> List<Int> {
+// A plain model of the tank, which gives each day's shortfall under a schedule, and then how far
+// the last day ends below the end level.
+fn model_shortfalls(opening: Int, days: [SmallDay], end_level: Int, schedule: [Int]) -> List<Int> {
   var level = opening, missing = List<Int>()
   for i, day in days {
     level += day.new_soil + day.rain + schedule[i] - day.demand
@@ -91,7 +102,7 @@ fn model_shortfalls(opening: Int, days: [SmallDay], schedule: [Int]) -> List<Int
     level = level.clamp(0, day.safe_level + day.allowable)
   }
 
-  missing
+  missing + [max(end_level - level, 0)]
 }
 
 fn all_schedules(days: [SmallDay], limit: Int) -> List<List<Int>> {
@@ -106,7 +117,12 @@ fn all_schedules(days: [SmallDay], limit: Int) -> List<List<Int>> {
   schedules
 }
 
-fn plan_small(opening: Several, small_days: [SmallDay], limit: Few) -> List<Entry> {
+fn plan_small(
+  opening: Several,
+  small_days: [SmallDay],
+  end_level: Several,
+  limit: Few,
+) -> List<Entry> {
   days = small_days.map(day => Day {
     date,
     capacity: Water.units(day.safe_level + day.allowable),
@@ -117,35 +133,40 @@ fn plan_small(opening: Several, small_days: [SmallDay], limit: Few) -> List<Entr
     given_irrigation: day.given.map(given => Water.units(given)),
   })
 
-  plan(Season { opening: Water.units(opening), days }, Water.units(limit))
+  plan(
+    Season { opening: Water.units(opening), days, end_level: Water.units(end_level) },
+    Water.units(limit),
+  )
 }
 
-test "no other schedule does better on any day, or as well with less water" (
+test "no other schedule does better on any day or at the end, or as well with less water" (
   opening: Several,
   small_days: SmallDays,
+  end_level: Several,
   limit: Few,
 ) {
-  entries = plan_small(opening, small_days, limit)
+  entries = plan_small(opening, small_days, end_level, limit)
   planned = entries.map(entry => entry.irrigation.units)
-  missing = model_shortfalls(opening, small_days, planned)
-  expect entries.map(entry => entry.shortfall().units) == missing
+  missing = model_shortfalls(opening, small_days, end_level, planned)
+  expect entries.map(entry => entry.shortfall().units) == missing[..small_days.size]
 
   schedules = all_schedules(small_days, limit)
   expect schedules.has(planned)
   for other in schedules {
-    other_missing = model_shortfalls(opening, small_days, other)
-    for i in 0..small_days.size { expect missing[i] <= other_missing[i] }
+    other_missing = model_shortfalls(opening, small_days, end_level, other)
+    for i in 0..missing.size { expect missing[i] <= other_missing[i] }
     if other_missing == missing { expect planned.sum() <= other.sum() }
   }
 }
 
-test "a watering that's put off for a day leaves some day shorter" (
+test "a watering that's put off for a day leaves some day shorter, or the end further off" (
   opening: Several,
   small_days: SmallDays,
+  end_level: Several,
   limit: Few,
 ) {
-  planned = plan_small(opening, small_days, limit).map(entry => entry.irrigation.units)
-  missing = model_shortfalls(opening, small_days, planned)
+  planned = plan_small(opening, small_days, end_level, limit).map(entry => entry.irrigation.units)
+  missing = model_shortfalls(opening, small_days, end_level, planned)
   for i, amount in planned {
     if amount == 0 or small_days[i].given is not none { continue }
 
@@ -155,6 +176,6 @@ test "a watering that's put off for a day leaves some day shorter" (
       delayed[later] = if later == i { 0 } else { small_days[later].given else limit }
     }
 
-    expect model_shortfalls(opening, small_days, delayed).sum() > missing.sum()
+    expect model_shortfalls(opening, small_days, end_level, delayed).sum() > missing.sum()
   }
 }

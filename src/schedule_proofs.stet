@@ -15,10 +15,20 @@ pub proof fn no_rival_protects_better(
   keeps_up(season, max_irrigation, plan(season, max_irrigation), rival, i)
 }
 
-// A rival that protects the crop as well on every day uses at least as much water.
+// No rival misses the end moisture by less.
+pub proof fn no_rival_ends_nearer(season: Season, max_irrigation: Water, rival: [Entry]) {
+  require is_feasible(rival, season, max_irrigation)
+  claim final_miss(plan(season, max_irrigation), season) <= final_miss(rival, season)
+
+  if rival.size > 0 {
+    keeps_up(season, max_irrigation, plan(season, max_irrigation), rival, rival.size - 1)
+  }
+}
+
+// A rival that does as well, on every day and at the end, uses at least as much water.
 pub proof fn no_rival_uses_less(season: Season, max_irrigation: Water, rival: [Entry]) {
   require is_feasible(rival, season, max_irrigation)
-  require protects_as_well(rival, plan(season, max_irrigation), from: 0)
+  require does_as_well(rival, plan(season, max_irrigation), season, from: 0)
   claim applied(plan(season, max_irrigation)) <= applied(rival)
 
   planned = plan(season, max_irrigation)
@@ -28,15 +38,16 @@ pub proof fn no_rival_uses_less(season: Season, max_irrigation: Water, rival: [E
 }
 
 // No watering could have waited. A rival that begins that day with no more in the tank, and skips
-// it, ends up shorter on that day or a later one, whatever else it does.
+// it, ends up shorter on that day or a later one, or further from the end moisture, whatever else
+// it does.
 pub proof fn no_watering_can_wait(season: Season, max_irrigation: Water, rival: [Entry], i: Int) {
   require is_feasible(rival, season, max_irrigation), 0 <= i < season.days.size
   require is_scheduled(plan(season, max_irrigation)[i])
   require rival[i].irrigation == 0, rival[i].opening <= plan(season, max_irrigation)[i].opening
-  claim not protects_as_well(rival, plan(season, max_irrigation), from: i)
+  claim not does_as_well(rival, plan(season, max_irrigation), season, from: i)
 
   planned = plan(season, max_irrigation)
-  if protects_as_well(rival, planned, from: i) {
+  if does_as_well(rival, planned, season, from: i) {
     rival_needs_reserve(season, max_irrigation, planned, rival, i)
   }
 }
@@ -58,32 +69,41 @@ spec fn is_never_full(entries: [Entry], from: Int, to: Int) -> Bool {
   every i in max(from, 0)..min(to, entries.size) { entries[i].closing < entries[i].day.capacity }
 }
 
-// Whether no day, from day `from` on, is shorter for the rival.
-spec fn protects_as_well(rival: [Entry], planned: [Entry], from: Int) -> Bool {
+spec fn final_miss(entries: [Entry], season: Season) -> Water {
+  season.end_miss(stored_before(entries, entries.size, season))
+}
+
+// Whether the rival ends as near the end moisture, and no day from day `from` on is shorter for it.
+spec fn does_as_well(rival: [Entry], planned: [Entry], season: Season, from: Int) -> Bool {
   rival.size == planned.size
+    and final_miss(rival, season) <= final_miss(planned, season)
     and every i in max(from, 0)..rival.size { rival[i].shortfall() <= planned[i].shortfall() }
 }
 
 spec fn applied(entries: [Entry]) -> Int { entries.sum(entry => entry.irrigation.units) }
 
 // What day i has to end with, if each later day that's left open gets `daily_irrigation`.
-spec fn reserve(days: [Day], i: Int, daily_irrigation: Water) -> Water {
-  claim if 0 <= i < days.size { days[i].safe_level() <= result <= days[i].capacity }
-  decreases days.size - i
+spec fn reserve(season: Season, i: Int, daily_irrigation: Water) -> Water {
+  claim if season.days.get(i) is some(day) { day.safe_level() <= result <= day.capacity }
+  decreases season.days.size - i
 
-  day = days.get(i) else return 0
-  next = days.get(i + 1) else return day.safe_level()
-  irrigation = next.given_irrigation else daily_irrigation
-  needed = reserve(days, i + 1, daily_irrigation) - next.net_gain() - irrigation
+  day = season.days.get(i) else return 0
+  needed = if season.days.get(i + 1) is some(next) {
+    irrigation = next.given_irrigation else daily_irrigation
+    reserve(season, i + 1, daily_irrigation) - next.net_gain() - irrigation
+  } else {
+    season.end_level
+  }
+
   max(day.safe_level(), min(needed, day.capacity))
 }
 
-spec fn follows_reserves(entry: Entry, days: [Day], i: Int, max_irrigation: Water) -> Bool {
+spec fn follows_reserves(entry: Entry, season: Season, i: Int, max_irrigation: Water) -> Bool {
   unwatered = entry.opening + entry.day.net_gain()
   if entry.day.given_irrigation is some(given) {
     entry.irrigation == given
-  } else if unwatered < reserve(days, i, max_irrigation) {
-    entry.irrigation == min(reserve(days, i, 0) - unwatered, max_irrigation)
+  } else if unwatered < reserve(season, i, max_irrigation) {
+    entry.irrigation == min(reserve(season, i, 0) - unwatered, max_irrigation)
   } else {
     entry.irrigation == 0
   }
@@ -91,27 +111,28 @@ spec fn follows_reserves(entry: Entry, days: [Day], i: Int, max_irrigation: Wate
 
 spec fn is_plan(entries: [Entry], season: Season, max_irrigation: Water) -> Bool {
   is_feasible(entries, season, max_irrigation)
-    and every i in 0..entries.size { follows_reserves(entries[i], season.days, i, max_irrigation) }
+    and every i in 0..entries.size { follows_reserves(entries[i], season, i, max_irrigation) }
 }
 
-proof fn irrigation_lowers_reserve(days: [Day], i: Int, max_irrigation: Water) {
-  claim reserve(days, i, max_irrigation) <= reserve(days, i, 0)
-  decreases days.size - i
+proof fn irrigation_lowers_reserve(season: Season, i: Int, max_irrigation: Water) {
+  claim reserve(season, i, max_irrigation) <= reserve(season, i, 0)
+  decreases season.days.size - i
 
-  if 0 <= i < days.size { irrigation_lowers_reserve(days, i + 1, max_irrigation) }
+  if 0 <= i < season.days.size { irrigation_lowers_reserve(season, i + 1, max_irrigation) }
 }
 
 // After each day, the plan either has its reserve, or has as much as any rival.
 proof fn keeps_up(season: Season, max_irrigation: Water, planned: [Entry], rival: [Entry], i: Int) {
   require is_plan(planned, season, max_irrigation), is_feasible(rival, season, max_irrigation)
   require 0 <= i < season.days.size
-  claim planned[i].closing >= min(reserve(season.days, i, max_irrigation), rival[i].closing)
+  claim planned[i].closing >= min(reserve(season, i, max_irrigation), rival[i].closing)
   claim planned[i].shortfall() <= rival[i].shortfall()
 
   if i > 0 { keeps_up(season, max_irrigation, planned, rival, i - 1) }
 }
 
-// A rival that fell below both the reserve and the plan would be shorter on some later day.
+// A rival that fell below both the reserve and the plan would be shorter on some later day, or
+// further from the end moisture.
 proof fn rival_needs_reserve(
   season: Season,
   max_irrigation: Water,
@@ -120,8 +141,8 @@ proof fn rival_needs_reserve(
   i: Int,
 ) {
   require is_plan(planned, season, max_irrigation), is_feasible(rival, season, max_irrigation)
-  require protects_as_well(rival, planned, from: i), 0 <= i < season.days.size
-  claim rival[i].closing >= min(reserve(season.days, i, max_irrigation), planned[i].closing)
+  require does_as_well(rival, planned, season, from: i), 0 <= i < season.days.size
+  claim rival[i].closing >= min(reserve(season, i, max_irrigation), planned[i].closing)
   decreases season.days.size - i
 
   if i + 1 < season.days.size {
@@ -129,9 +150,9 @@ proof fn rival_needs_reserve(
   }
 }
 
-// The part of what day i leaves in the tank that the crop is going to need.
-spec fn useful_stock(entry: Entry, days: [Day], i: Int) -> Int {
-  min(entry.closing, reserve(days, i, 0)).units
+// The part of what day i leaves in the tank that the crop or the end moisture will need.
+spec fn useful_stock(entry: Entry, season: Season, i: Int) -> Int {
+  min(entry.closing, reserve(season, i, 0)).units
 }
 
 // If the plan has applied more than a rival so far, the difference is still in the tank, and
@@ -144,16 +165,16 @@ proof fn spends_no_more(
   i: Int,
 ) {
   require is_plan(planned, season, max_irrigation), is_feasible(rival, season, max_irrigation)
-  require protects_as_well(rival, planned, from: 0), 0 <= i < season.days.size
-  claim applied(planned[..i + 1]) - useful_stock(planned[i], season.days, i)
-    <= applied(rival[..i + 1]) - useful_stock(rival[i], season.days, i)
+  require does_as_well(rival, planned, season, from: 0), 0 <= i < season.days.size
+  claim applied(planned[..i + 1]) - useful_stock(planned[i], season, i)
+    <= applied(rival[..i + 1]) - useful_stock(rival[i], season, i)
 
   if i > 0 {
     spends_no_more(season, max_irrigation, planned, rival, i - 1)
     rival_needs_reserve(season, max_irrigation, planned, rival, i - 1)
   }
 
-  irrigation_lowers_reserve(season.days, i, max_irrigation)
+  irrigation_lowers_reserve(season, i, max_irrigation)
 }
 
 // A watering that reaches its target lasts, with no other, until the tank is full.
@@ -161,7 +182,7 @@ proof fn coasts(season: Season, max_irrigation: Water, planned: [Entry], i: Int,
   require is_plan(planned, season, max_irrigation), 0 <= i <= later < season.days.size
   require is_scheduled(planned[i]), planned[i].irrigation < max_irrigation
   require is_never_full(planned, i, later)
-  claim planned[later].closing >= reserve(season.days, later, 0)
+  claim planned[later].closing >= reserve(season, later, 0)
   claim if later > i { not is_scheduled(planned[later]) }
 
   if later > i { coasts(season, max_irrigation, planned, i, later - 1) }

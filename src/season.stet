@@ -6,16 +6,21 @@ import ./tank { Day }
 import ./water { Water }
 import ./weather { Weather }
 
-pub data Season { opening: Water, days: List<Day> }
+pub data Season {
+  opening: Water,
+  days: List<Day>,
+  end_level: Water = 0,  // what the last day should end with, if that can be done
+}
 
 pub type Problem = no_weather | no_root_depth(time.Date)
 
 pub data Overbooked { date: time.Date, amount: Water }
 
-// Whether the opening store, and each day's tank, are what the grower's figures say.
+// Whether the opening store, the end level and each day's tank, are what the grower's figures say.
 pub spec fn follows_figures(season: Season, soil: Soil, roots: Roots) -> Bool {
   season.days.size > 0
     and season.opening == share(season.days[0].capacity, soil.start_moisture)
+    and season.end_level == share(season.days[season.days.size - 1].capacity, soil.end_moisture)
     and every i in 0..season.days.size { tank_follows_figures(season.days, i, soil, roots) }
 }
 
@@ -74,7 +79,18 @@ pub fn Season.new(soil: Soil, roots: Roots, weather: Weather) -> Season {
     reached = depth
   }
 
-  Season { opening: share(soil.capacity(start_depth), soil.start_moisture), days }
+  Season {
+    opening: share(soil.capacity(start_depth), soil.start_moisture),
+    days,
+    end_level: share(soil.capacity(reached), soil.end_moisture),
+  }
+}
+
+// How far a last day that ends with `closing` is below the end moisture.
+pub fn Season.end_miss(self, closing: Water) -> Water {
+  claim if closing >= @end_level { result == 0 } else { closing + result == @end_level }
+
+  max(@end_level - closing, 0)
 }
 
 // Fails at the first booking that's more than the equipment can apply.

@@ -25,6 +25,11 @@ test "the tank grows with the roots, from their depth on the first day of weathe
   expect season.days.map(day => day.new_soil_water) == [0, 9, 0]
 }
 
+test "the end level is a share of the last day's capacity, rounded down" {
+  soil = Soil { ..loam, holds: 151, end_moisture: 33 }
+  expect Season(soil, growing_roots(), weather_on([3, 4])).end_level == 14.94
+}
+
 test "a season needs weather, and a root depth for its first day" {
   expect Season(loam, growing_roots(), Weather()) fails Problem.no_weather
   expect Season(loam, growing_roots(), weather_on([1, 2])) fails Problem.no_root_depth(_)

@@ -14,6 +14,7 @@ pub data Soil {
   start_moisture: Percent,
   deep_moisture: Percent,
   allowable_depletion: Percent,
+  end_moisture: Percent = 0,
 }
 
 pub fn Soil.capacity(self, depth: Depth) -> Water {

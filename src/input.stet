@@ -104,7 +104,8 @@ pub fn parse_roots(text: Str) -> Roots {
   parsed
 }
 
-pub fn parse_weather(text: Str) -> Weather {
+// The irrigation column may be left out, unless `needs_record`.
+pub fn parse_weather(text: Str, needs_record: Bool = false) -> Weather {
   // Each row is decoded, and becomes one reading, in order.
   claim if succeeds { has_read_all(result.readings.size) }
   claim if succeeds {
@@ -120,7 +121,8 @@ pub fn parse_weather(text: Str) -> Weather {
   }
 
   tidied = tidy(text)
-  required = csv.column_names<WeatherRow>().filter(column => column != irrigation_column)
+  required =
+    csv.column_names<WeatherRow>().filter(column => needs_record or column != irrigation_column)
   options = csv.RecordOptions { ..trimmed, allow_missing: [irrigation_column] }
   var parsed = Weather(), reader = read_header(tidied, required)
   while next_row(edit reader) {

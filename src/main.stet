@@ -4,6 +4,7 @@ must only panic explicitly
 import cli
 import io
 import system
+import time
 import ./balance { Balance }
 import ./input
 import ./report
@@ -22,6 +23,7 @@ data Options {
   deep_moisture: Percent,  // how full the soil below the roots is
   allowable_depletion: Percent,  // the share of capacity that can be spent before the crop suffers
   max_irrigation: Water,  // the most that the equipment can apply in a day
+  today: Text?,  // the first day that can still be planned, if not the weather's first
   end_moisture: Percent = 0,  // how full the root zone should be when the last day ends
   daily: Bool,  // print each day's water balance as CSV, in place of the report
 }
@@ -34,6 +36,7 @@ Options is cli.Cli {
   deep_moisture as "--deep-moisture PERCENT",
   allowable_depletion as "--allowable-depletion PERCENT",
   max_irrigation as "--max-irrigation MM",
+  today as "--today DATE",
   end_moisture as "--end-moisture PERCENT"
 }
 
@@ -44,20 +47,34 @@ table Exit    | code: u8 {
   output_lost | 3
 }
 
-type BadInput { file: Text, reason: Text }
+type BadInput { source: Text, reason: Text }
 
 fn read_text(file: cli.File) -> Text {
   // It passes on all that was read, and only fails if the read does.
   claim if succeeds { io.read_text returned result } else { io.read_text failed _ }
 
-  io.read_text(file.path()) catch e { fail BadInput { file: file.text(), reason: "{e.reason}" } }
+  io.read_text(file.path()) catch e { fail BadInput { source: file.text(), reason: "{e.reason}" } }
+}
+
+// The option is read as text, since cli's refusal of a date such as 2027-06-31 wouldn't name it.
+fn parse_today(option: Text?) -> time.Date? {
+  claim fails == (option is some(text) and time.Date.parse(text) is none)
+  claim if succeeds {
+    result == if option is some(text) { time.Date.parse(text) } else { none }
+  }
+
+  text = try option
+  date = time.Date.parse(text)
+    else fail BadInput { source: "--today", reason: "{text} isn't a date, such as 2026-01-02" }
+  date
 }
 
 fn load_season(options: Options) -> Season {
   // The season is made from both files, and from the figures that the options give.
   claim if succeeds {
-    any Season.new(soil, roots, weather) returned season {
+    any Season.new(soil, roots, weather, today) returned season {
       season == result
+        and parse_today(options.today) returned today
         and soil.holds == options.soil_holds
         and soil.start_moisture == options.start_moisture
         and soil.deep_moisture == options.deep_moisture
@@ -67,28 +84,30 @@ fn load_season(options: Options) -> Season {
           file == options.roots and input.parse_roots(text) returned roots
         }
         and any read_text(file) returned text {
-          file == options.weather and input.parse_weather(text) returned weather
+          file == options.weather and input.parse_weather(text, today is not none) returned weather
         }
     }
   }
 
   // It has no reasons of its own to refuse them.
   claim if fails {
-    read_text failed _
+    parse_today failed _
+      or read_text failed _
       or input.parse_roots failed _
       or input.parse_weather failed _
       or Season.new failed _
       or Season.check_bookings failed _
   }
 
+  today = parse_today(options.today)
   roots_text = read_text(options.roots)
   roots = input.parse_roots(roots_text) catch e {
-    fail BadInput { file: options.roots.text(), reason: "{e}" }
+    fail BadInput { source: options.roots.text(), reason: "{e}" }
   }
 
   weather_text = read_text(options.weather)
-  weather = input.parse_weather(weather_text) catch e {
-    fail BadInput { file: options.weather.text(), reason: "{e}" }
+  weather = input.parse_weather(weather_text, needs_record: today is not none) catch e {
+    fail BadInput { source: options.weather.text(), reason: "{e}" }
   }
 
   soil = Soil {
@@ -99,19 +118,23 @@ fn load_season(options: Options) -> Season {
     end_moisture: options.end_moisture,
   }
 
-  season = Season(soil, roots, weather) catch problem {
+  season = Season(soil, roots, weather, today) catch problem {
     fail match problem {
-      :no_weather => BadInput { file: options.weather.text(), reason: "there are no days" }
+      :no_weather => BadInput { source: options.weather.text(), reason: "there are no days" }
       :no_root_depth(date) => BadInput {
-        file: options.roots.text(),
+        source: options.roots.text(),
         reason: "there's no root depth on or before {date}, when the weather begins",
+      }
+      :no_such_day(date) => BadInput {
+        source: options.weather.text(),
+        reason: "--today is {date}, which isn't one of its dates",
       }
     }
   }
 
   season.check_bookings(options.max_irrigation) catch booking {
     reason = "the {booking.amount} mm booked for {booking.date} is more than --max-irrigation"
-    fail BadInput { file: options.weather.text(), reason }
+    fail BadInput { source: options.weather.text(), reason }
   }
 
   season
@@ -127,7 +150,8 @@ fn main() -> u8 {
   claim after cli.read<Options>(_, _, _, _, _) returned options { load_season(options) called }
   claim if load_season failed _ { result == 2 and io.printed() == [] }
 
-  // What's printed is the report on the plan, and the exit code says whether a day falls short.
+  // What's printed is the report on the plan, and the exit code says whether a day from today on
+  // falls short.
   claim every load_season(options) returned season {
     entries = schedule.plan(season, options.max_irrigation)
     expected = if options.daily {
@@ -140,12 +164,12 @@ fn main() -> u8 {
       result == 3
     } else {
       io.printed() == expected.bytes
-        and result == if entries.any(entry => is_short(entry)) { 1 } else { 0 }
+        and result == if entries[season.today..].any(entry => is_short(entry)) { 1 } else { 0 }
     }
   }
 
   options = cli.read<Options>("rootzone") catch e { return cli.report(e) }
-  season = load_season(options) catch e { return stop(:bad_input, "{e.file}: {e.reason}") }
+  season = load_season(options) catch e { return stop(:bad_input, "{e.source}: {e.reason}") }
   entries = schedule.plan(season, options.max_irrigation)
   output = if options.daily {
     report.ledger(entries)
@@ -157,5 +181,6 @@ fn main() -> u8 {
     return stop(:output_lost, "the output is incomplete: {e}")
   }
 
-  if entries.any(entry => entry.falls_short()) { Exit.fell_short.code } else { Exit.kept_up.code }
+  falls_short = entries[season.today..].any(entry => entry.falls_short())
+  if falls_short { Exit.fell_short.code } else { Exit.kept_up.code }
 }

@@ -268,6 +268,137 @@ test "an end moisture below the usual limit is only missed by what's lacking of 
   })
 }
 
+test "replans from today, and a short day in the record doesn't change the exit code"
+    with scenarios {
+  stdout = """
+    2027-06-04 to 2027-06-07: irrigate on 2 days.
+    No day falls short.
+
+    Irrigate on    mm
+    2027-06-06   8.00
+    2027-06-07   2.00
+
+    Irrigated on     mm
+    2027-06-03    18.00
+
+    Fell short on  by mm
+    2027-06-02      2.00
+
+    Water balance             mm
+      Stored at the start  20.00
+    + Rain                  0.00
+    + Irrigation           28.00
+    + Newly reached soil    0.00
+    - Crop use             36.00
+    - Drainage              2.00
+    = Stored at the end    10.00
+
+    """
+  days: List<Str> = ["0,6,", "0,6,", "0,4,18.00", "0,5,", "0,5,", "0,5,", "0,5,"]
+  with_tool(() => {
+    expect run_june(days, "--max-irrigation 8.00 --today 2027-06-04") == CommandResult { stdout }
+  })
+}
+
+test "the record's tables follow the plan's" with scenarios {
+  stdout = """
+    2027-06-03 to 2027-06-05: irrigate on 2 days.
+    The equipment can't keep up: 2 days fall short.
+    The last day ends 7.00 mm below the end moisture.
+
+    Irrigate on    mm
+    2027-06-03   5.00
+    2027-06-05   5.00
+
+    Falls short on  by mm
+    2027-06-03       3.00
+    2027-06-04      10.00
+
+    Irrigated on    mm
+    2027-06-01    3.00
+
+    Fell short on  by mm
+    2027-06-02      2.00
+
+    Water balance             mm
+      Stored at the start  20.00
+    + Rain                  9.00
+    + Irrigation           13.00
+    + Newly reached soil    0.00
+    - Crop use             31.00
+    - Drainage              0.00
+    = Stored at the end    11.00
+
+    """
+  days: List<Str> = ["0,7,3.00", "0,8,", "0,6,", "0,7,0.00", "9,3,"]
+  with_tool(() => {
+    expect run_june(days, "--max-irrigation 5.00 --today 2027-06-03 --end-moisture 90")
+      == CommandResult { exit_code: 1, stdout }
+  })
+}
+
+test "--daily covers the record too" with scenarios {
+  stdout = """
+    date,capacity_mm,start_mm,rain_mm,irrigation_mm,new_soil_mm,used_mm,drainage_mm,end_mm,depletion_mm,allowable_mm,short_mm
+    2027-06-01,20.00,16.00,0.00,0.00,0.00,8.00,0.00,8.00,12.00,10.00,2.00
+    2027-06-02,22.00,8.00,1.50,12.25,1.00,3.00,0.00,19.75,2.25,11.00,0.00
+    2027-06-03,24.00,19.75,0.00,6.00,1.00,6.00,0.00,20.75,3.25,12.00,0.00
+    2027-06-04,26.00,20.75,0.00,2.00,1.00,6.00,0.00,17.75,8.25,13.00,0.00
+    2027-06-05,28.00,17.75,0.00,4.05,1.00,6.00,0.00,16.80,11.20,14.00,0.00
+
+    """
+  weather = """
+    date,rain_mm,use_mm,irrigation_mm
+    2027-06-01,0.00,8.00,
+    2027-06-02,1.50,3.00,12.25
+    2027-06-03,0.00,6.00,
+    2027-06-04,0.00,6.00,2.00
+    2027-06-05,0.00,6.00,
+    """
+  line = "roots.csv weather.csv --soil-holds 100 --start-moisture 80 --deep-moisture 50"
+    + " --allowable-depletion 50 --max-irrigation 6.00 --today 2027-06-03 --end-moisture 60 --daily"
+
+  with_tool(() => {
+    write_file("roots.csv", "date,root_depth_mm\n2027-06-01,200\n2027-06-05,280\n")
+    write_file("weather.csv", weather)
+    expect run_command(line) == CommandResult { stdout }
+  })
+}
+
+test "only the record may have more than the equipment can apply" with scenarios {
+  today = each("2027-06-02", "2027-06-03")
+  with_tool(() => {
+    expect run_june(["0,4,9.00", "0,4,", "0,4,5.01"], "--max-irrigation 5.00 --today {today}")
+      == refusal("weather.csv: the 5.01 mm booked for 2027-06-03 is more than --max-irrigation")
+  })
+}
+
+test "today has to be one of the weather's dates" with scenarios {
+  today = each("2027-05-31", "2027-06-04")
+  with_tool(() => {
+    expect run_june(["0,4,3.00", "0,4,", "0,4,"], "--max-irrigation 5.00 --today {today}")
+      == refusal("weather.csv: --today is {today}, which isn't one of its dates")
+  })
+}
+
+test "a today that's no date at all is named too" with scenarios {
+  today = each("2027-06-31", "tomorrow")
+  with_tool(() => {
+    expect run_june(["0,4,"], "--max-irrigation 5 --today {today}")
+      == refusal("--today: {today} isn't a date, such as 2026-01-02")
+  })
+}
+
+test "--today needs the irrigation column, even on the first day" with scenarios {
+  with_tool(() => {
+    write_file("weather.csv", "date,rain_mm,use_mm,irigation_mm\n2027-06-01,0,4,9\n2027-06-02,0,4,")
+    expect run_command("{arguments()} --today {each("2027-06-01", "2027-06-02")}") == refusal(
+      "weather.csv: expected a header such as date,rain_mm,use_mm,irrigation_mm, but found no"
+        + " irrigation_mm column, on line 1"
+    )
+  })
+}
+
 type Hundredths = Int where 0 <= it <= 1500
 type Growth = Int where 0 <= it <= 200
 type DayCount = Int where 0 <= it <= 20

@@ -10,28 +10,47 @@ import ./water { Millimeters }
 data Row { label: Text, amount: Millimeters }
 
 pub fn summary(season: Season, entries: [Entry], total: Balance) -> Text {
-  require not entries.is_empty()
+  require season.today < entries.size
 
-  // The headline counts the days, and each list is left out only if it has none.
-  spec watered_days = entries.count(entry => entry.irrigation > 0)
-  spec short_days = entries.count(entry => is_short(entry))
+  // The headline counts the days from today on, and each list is left out only if it has none.
+  spec before = entries[..season.today]
+  spec onward = entries[season.today..]
+  spec watered_days = onward.count(entry => entry.irrigation > 0)
+  spec short_days = onward.count(entry => is_short(entry))
   claim result.bytes
-    == headline(entries, watered_days, short_days, season.end_miss(total.closing)).bytes
-      + after_gap(section("Irrigate on", "mm", watering_rows(entries)), watered_days > 0)
-      + after_gap(section("Falls short on", "by mm", shortfall_rows(entries)), short_days > 0)
+    == headline(onward, watered_days, short_days, season.end_miss(total.closing)).bytes
+      + after_gap(section("Irrigate on", "mm", watering_rows(onward)), watered_days > 0)
+      + after_gap(section("Falls short on", "by mm", shortfall_rows(onward)), short_days > 0)
+      + after_gap(
+        section("Irrigated on", "mm", watering_rows(before)),
+        before.any(entry => entry.irrigation > 0),
+      )
+      + after_gap(
+        section("Fell short on", "by mm", shortfall_rows(before)),
+        before.any(entry => is_short(entry)),
+      )
       + after_gap(section("Water balance", "mm", balance_rows(total)), true)
 
-  waterings = watering_rows(entries)
-  shortfalls = shortfall_rows(entries)
-  end_miss = season.end_miss(total.closing)
-  var sections: List<Text> = [headline(entries, waterings.size, shortfalls.size, end_miss)]
-  if not waterings.is_empty() { sections.push(section("Irrigate on", "mm", waterings)) }
-  if not shortfalls.is_empty() {
-    sections.push(section("Falls short on", "by mm", shortfalls))
-  }
+  record = entries[..season.today]
+  planned = entries[season.today..]
+  waterings = watering_rows(planned)
+  shortfalls = shortfall_rows(planned)
+  var text = headline(planned, waterings.size, shortfalls.size, season.end_miss(total.closing))
+  add_section(edit text, "Irrigate on", "mm", waterings)
+  add_section(edit text, "Falls short on", "by mm", shortfalls)
+  add_section(edit text, "Irrigated on", "mm", watering_rows(record))
+  add_section(edit text, "Fell short on", "by mm", shortfall_rows(record))
+  add_section(edit text, "Water balance", "mm", balance_rows(total))
+  text
+}
 
-  sections.push(section("Water balance", "mm", balance_rows(total)))
-  sections.join("\n")
+// An empty table is left out.
+fn add_section(edit text: Text, title: Str, unit: Str, rows: [Row]) {
+  claim text.bytes == (old text).bytes + after_gap(section(title, unit, rows), rows.size > 0)
+
+  if rows.is_empty() { return }
+  text.push('\n')
+  text.add(section(title, unit, rows))
 }
 
 spec fn after_gap(text: [u8], is_shown: Bool) -> [u8] {

@@ -9,10 +9,11 @@ import ./weather { Weather }
 pub data Season {
   opening: Water,
   days: List<Day>,
+  today: Size = 0,       // the position of the first day that can be planned, after the record
   end_level: Water = 0,  // what the last day should end with, if that can be done
 }
 
-pub type Problem = no_weather | no_root_depth(time.Date)
+pub type Problem = no_weather | no_root_depth(time.Date) | no_such_day(time.Date)
 
 pub data Overbooked { date: time.Date, amount: Water }
 
@@ -35,20 +36,32 @@ spec fn tank_follows_figures(days: [Day], i: Int, soil: Soil, roots: Roots) -> B
     and day.new_soil_water == soil.water_between(yesterday, depth)
 }
 
-// The season is as long as the weather.
-pub fn Season.new(soil: Soil, roots: Roots, weather: Weather) -> Season {
+// The season is as long as the weather. Without `today`, all of it can still be planned.
+pub fn Season.new(soil: Soil, roots: Roots, weather: Weather, today: time.Date? = none) -> Season {
   claim never panics
   claim succeeds
-    == (weather.readings.first() is some(reading) and roots.depth_on(reading.date) is not none)
+    == (weather.readings.first() is some(reading)
+      and roots.depth_on(reading.date) is not none
+      and (today is none or weather.readings.any(other => other.date == today)))
 
-  // Each day's weather is passed on as it was given.
+  claim if succeeds {
+    result.today < result.days.size
+      and if today is some(date) {
+        result.days[result.today].date == date
+      } else {
+        result.today == 0
+      }
+  }
+
+  // Each day's weather is passed on as it was given. In the record, an empty cell means no water.
   claim if succeeds {
     result.days.size == weather.readings.size and every i, day in result.days {
       reading = weather.readings[i]
       day.date == reading.date
         and day.rain == reading.rain
         and day.demand == reading.demand
-        and day.given_irrigation == reading.irrigation
+        and day.given_irrigation
+          == if i < result.today and reading.irrigation is none { 0 } else { reading.irrigation }
     }
   }
 
@@ -56,6 +69,10 @@ pub fn Season.new(soil: Soil, roots: Roots, weather: Weather) -> Season {
 
   first = weather.readings.first() else fail Problem.no_weather
   start_depth = roots.depth_on(first.date) else fail Problem.no_root_depth(first.date)
+  first_planned = today else first.date
+  past_days = weather.readings.find_where(reading => reading.date == first_planned)
+    else fail Problem.no_such_day(first_planned)
+
   var days = List<Day>(), reached = start_depth
   for at, reading in weather.readings {
     invariant days.size == at
@@ -73,7 +90,7 @@ pub fn Season.new(soil: Soil, roots: Roots, weather: Weather) -> Season {
       new_soil_water: soil.water_between(reached, depth),
       rain: reading.rain,
       demand: reading.demand,
-      given_irrigation: reading.irrigation,
+      given_irrigation: if at < past_days { reading.irrigation else 0 } else { reading.irrigation },
     })
 
     reached = depth
@@ -82,6 +99,7 @@ pub fn Season.new(soil: Soil, roots: Roots, weather: Weather) -> Season {
   Season {
     opening: share(soil.capacity(start_depth), soil.start_moisture),
     days,
+    today: past_days,
     end_level: share(soil.capacity(reached), soil.end_moisture),
   }
 }
@@ -93,11 +111,13 @@ pub fn Season.end_miss(self, closing: Water) -> Water {
   max(@end_level - closing, 0)
 }
 
-// Fails at the first booking that's more than the equipment can apply.
+// Fails at the first booking that's more than the equipment can apply. The record may have more.
 pub fn Season.check_bookings(self, max_irrigation: Water) {
-  claim fails == @days.any(day => day.given_irrigation is some(amount) and amount > max_irrigation)
+  require @today <= @days.size
+  claim fails
+    == @days[@today..].any(day => day.given_irrigation is some(amount) and amount > max_irrigation)
 
-  for day in @days {
+  for day in @days[@today..] {
     if day.given_irrigation is some(amount) and amount > max_irrigation {
       fail Overbooked { date: day.date, amount }
     }

@@ -402,7 +402,7 @@ test "--today needs the irrigation column, even on the first day" with scenarios
 type Hundredths = Int where 0 <= it <= 1500
 type Growth = Int where 0 <= it <= 200
 type DayCount = Int where 0 <= it <= 20
-data SampleDay { rain: Hundredths?, demand: Hundredths }
+data SampleDay { rain: Hundredths?, demand: Hundredths, irrigation: Hundredths? }
 type SampleDays = List<SampleDay> where 1 <= it.size <= 45
 data RootStep { days_skipped: DayCount, growth: Growth }
 
@@ -446,15 +446,47 @@ fn Sample.root_points(self) -> List<(Int, Int)> {
 
 fn decimal(hundredths: Int) -> Text { "{hundredths / 100}.{(hundredths % 100).zero_pad(2)}" }
 
-fn write_sample(sample: Sample) {
-  var roots = "date,root_depth_mm\n", weather = "date,rain_mm,use_mm\n"
+// What the grower adds to a sample. With no `cells`, the weather has no irrigation column.
+data Run { limit: Int, cells: List<Int?> = [], today: Int? = none }
+
+// The sample's irrigation is the record before today, and after that is cut to what can be booked.
+fn replan_of(sample: Sample, limit: Int, today: Int?) -> Run {
+  var cells = List<Int?>()
+  for i, day in sample.days {
+    cells.push(day.irrigation.map(amount => if i < (today else 0) {
+      amount
+    } else {
+      min(amount, limit)
+    }))
+  }
+
+  Run { limit, cells, today }
+}
+
+// Writes the files, and returns the command line.
+fn prepare(soil: Soil, sample: Sample, run: Run) -> Text {
+  var roots = "date,root_depth_mm\n"
+  var weather = "date,rain_mm,use_mm{if run.cells.is_empty() { "" } else { ",irrigation_mm" }}\n"
   for (day, depth) in sample.root_points() { roots.add("{sample.date(day)},{depth}\n") }
   for i, day in sample.days {
-    weather.add("{sample.date(i)},{decimal(day.rain else 0)},{decimal(day.demand)}\n")
+    weather.add("{sample.date(i)},{decimal(day.rain else 0)},{decimal(day.demand)}")
+    if not run.cells.is_empty() {
+      weather.add(",{run.cells[i].map(amount => decimal(amount)) else ""}")
+    }
+
+    weather.push('\n')
   }
 
   write_file("roots.csv", roots)
   write_file("weather.csv", weather)
+
+  var line =
+    "roots.csv weather.csv --soil-holds {soil.holds} --start-moisture {soil.start_moisture}"
+      + " --deep-moisture {soil.deep_moisture} --allowable-depletion {soil.allowable_depletion}"
+      + " --max-irrigation {decimal(run.limit)}"
+  if run.today is some(day) { line.add(" --today {sample.date(day)}") }
+  if soil.end_moisture > 0 { line.add(" --end-moisture {soil.end_moisture}") }
+  line
 }
 
 // Adds up each step's growth, as far as it has got by that day.
@@ -508,19 +540,62 @@ type Column =
 
 fn column_of(rows: [List<Int>], column: Column) -> List<Int> { rows.map(row => row[Int(column)]) }
 
-fn nonzero_days(sample: Sample, amounts: [Int]) -> List<Text> {
+fn model_end_miss(soil: Soil, rows: [List<Int>]) -> Int {
+  last = rows[rows.size - 1]
+  max(last[Int(Column.capacity)] * soil.end_moisture / 100 - last[Int(Column.end)], 0)
+}
+
+// What a day gets, if that isn't up to the schedule.
+fn Run.given(self, day: Int) -> Int? {
+  cell = if @cells.is_empty() { none } else { @cells[day] }
+  if day < (@today else 0) { cell else 0 } else { cell }
+}
+
+// Carries on from `start` to the season's end, with `amount` on each day that's left open.
+fn finish(sample: Sample, run: Run, start: [Int], amount: Int) -> List<Int> {
+  var irrigations = copy start
+  for day in start.size..sample.days.size { irrigations.push(run.given(day) else amount) }
+  irrigations
+}
+
+// More water never makes any part of this worse, so equal totals mean that every part is equal.
+fn model_harm(soil: Soil, sample: Sample, irrigations: [Int]) -> Int {
+  rows = model_ledger(soil, sample, irrigations)
+  column_of(rows, :short).sum() + model_end_miss(soil, rows)
+}
+
+// The irrigation for the day after `so_far`, found by trying amounts on the model.
+fn model_irrigation(soil: Soil, sample: Sample, run: Run, so_far: [Int]) -> Int {
+  if run.given(so_far.size) is some(given) { return given }
+
+  // It waits if running flat out from tomorrow does as well as from today.
+  harm_of_waiting = model_harm(soil, sample, finish(sample, run, so_far + [0], run.limit))
+  if harm_of_waiting == model_harm(soil, sample, finish(sample, run, so_far, run.limit)) {
+    return 0
+  }
+
+  // It then applies all that would do any good if this were the last watering.
+  least_harm = model_harm(soil, sample, finish(sample, run, so_far + [run.limit], 0))
+  List.filled_by(run.limit, amount => amount).partition_point(amount => {
+    model_harm(soil, sample, finish(sample, run, so_far + [amount], 0)) > least_harm
+  })
+}
+
+fn nonzero_days(sample: Sample, amounts: [Int], from: Int, to: Int) -> List<Text> {
   var lines = List<Text>()
-  for i, amount in amounts {
-    if amount > 0 { lines.push("{sample.date(i)} {decimal(amount)}") }
+  for i in from..to {
+    if amounts[i] > 0 { lines.push("{sample.date(i)} {decimal(amounts[i])}") }
   }
 
   lines
 }
 
 // The lines of the whole report, with single spaces.
-fn model_summary(sample: Sample, rows: [List<Int>]) -> List<Text> {
-  waterings = nonzero_days(sample, column_of(rows, :irrigation))
-  shortfalls = nonzero_days(sample, column_of(rows, :short))
+fn model_summary(soil: Soil, sample: Sample, rows: [List<Int>], today: Int) -> List<Text> {
+  waterings = nonzero_days(sample, column_of(rows, :irrigation), today, rows.size)
+  shortfalls = nonzero_days(sample, column_of(rows, :short), today, rows.size)
+  past_waterings = nonzero_days(sample, column_of(rows, :irrigation), 0, today)
+  past_shortfalls = nonzero_days(sample, column_of(rows, :short), 0, today)
   watering = match waterings.size {
     0 => "no irrigation"
     1 => "irrigate on 1 day"
@@ -533,9 +608,19 @@ fn model_summary(sample: Sample, rows: [List<Int>]) -> List<Text> {
     else => "The equipment can't keep up: {shortfalls.size} days fall short."
   }
 
-  var lines: List<Text> = ["{sample.date(0)} to {sample.date(rows.size - 1)}: {watering}.", verdict]
+  var lines: List<Text> = [
+    "{sample.date(today)} to {sample.date(rows.size - 1)}: {watering}.",
+    verdict,
+  ]
+  miss = model_end_miss(soil, rows)
+  if miss > 0 {
+    lines.push("The last day ends {decimal(miss)} mm below the end moisture.")
+  }
+
   if not waterings.is_empty() { lines += ["", "Irrigate on mm"] + waterings }
   if not shortfalls.is_empty() { lines += ["", "Falls short on by mm"] + shortfalls }
+  if not past_waterings.is_empty() { lines += ["", "Irrigated on mm"] + past_waterings }
+  if not past_shortfalls.is_empty() { lines += ["", "Fell short on by mm"] + past_shortfalls }
   lines + [
     "",
     "Water balance mm",
@@ -549,36 +634,74 @@ fn model_summary(sample: Sample, rows: [List<Int>]) -> List<Text> {
   ]
 }
 
+fn ledger_numbers(daily: CommandResult) -> List<List<Int>> {
+  printed = daily.stdout.lines()[1..]
+  printed.map(row => row.split(',').filter_map(cell => cell.replace(".", "").to_int()))
+}
+
+fn compare_with_model(soil: Soil, sample: Sample, run: Run) {
+  line = prepare(soil, sample, run)
+  daily = run_command("{line} --daily")
+  for i, row in daily.stdout.lines()[1..] { expect row.starts_with("{sample.date(i)},") }
+
+  numbers = ledger_numbers(daily)
+  irrigations = column_of(numbers, :irrigation)
+  rows = model_ledger(soil, sample, irrigations)
+  expect numbers == rows
+  for i, amount in irrigations {
+    expect amount == model_irrigation(soil, sample, run, irrigations[..i])
+  }
+
+  today = run.today else 0
+  expect irrigations[today..].all(amount => amount <= run.limit)
+
+  // A day is only as short as it would be with the equipment running flat out whenever it may.
+  flat_out = model_ledger(soil, sample, finish(sample, run, [], run.limit))
+  shortfalls = column_of(flat_out, :short)
+  expect column_of(rows, :short) == shortfalls
+  expect model_end_miss(soil, rows) == model_end_miss(soil, flat_out)
+
+  summary = run_command(line)
+  expect summary.stdout.lines().map(text => text.words().list().join(" "))
+    == model_summary(soil, sample, rows, today)
+  expect summary.exit_code == if shortfalls[today..].sum() == 0 { 0 } else { 1 }
+  expect daily.exit_code == summary.exit_code
+}
+
 test "following the printed schedule does what the ledger and the report say" (
   soil: Soil,
   sample: Sample,
   limit: Hundredths,
 ) with scenarios {
-  line = "roots.csv weather.csv --soil-holds {soil.holds} --start-moisture {soil.start_moisture}"
-    + " --deep-moisture {soil.deep_moisture} --allowable-depletion {soil.allowable_depletion}"
-    + " --max-irrigation {decimal(limit)}"
+  with_tool(() => compare_with_model(Soil { ..soil, end_moisture: 0 }, sample, Run { limit }))
+}
 
+type Position = Int where 0 <= it < 45
+
+test "so does following a replan" (soil: Soil, sample: Sample, limit: Hundredths, today: Position?)
+    with scenarios {
+  run = replan_of(sample, limit, today.map(day => day % sample.days.size))
+  with_tool(() => compare_with_model(soil, sample, run))
+}
+
+test "following the plan, recording it and moving today on changes no day's figures" (
+  soil: Soil,
+  sample: Sample,
+  limit: Hundredths,
+  start: Position,
+  days_later: Position,
+  writes_zeros: Bool,
+) with scenarios {
+  today = start % sample.days.size
+  later = today + days_later % (sample.days.size - today)
+  run = replan_of(sample, limit, today)
   with_tool(() => {
-    write_sample(sample)
-    daily = run_command("{line} --daily")
-    printed = daily.stdout.lines()[1..]
-    for i, row in printed { expect row.starts_with("{sample.date(i)},") }
+    planned = run_command("{prepare(soil, sample, run)} --daily")
+    var rerun = Run { ..run, today: later }
+    for i, amount in column_of(ledger_numbers(planned), :irrigation)[..later] {
+      rerun.cells[i] = if amount > 0 or writes_zeros { amount } else { none }
+    }
 
-    numbers = printed.map(row => row.split(',').filter_map(cell => cell.replace(".", "").to_int()))
-    irrigations = column_of(numbers, :irrigation)
-    rows = model_ledger(soil, sample, irrigations)
-    expect numbers == rows
-    expect irrigations.all(amount => amount <= limit)
-
-    // A day is only as short as it would be with the equipment running flat out all season.
-    flat_out = model_ledger(soil, sample, List.filled(sample.days.size, Int(limit)))
-    shortfalls = column_of(flat_out, :short)
-    expect column_of(rows, :short) == shortfalls
-
-    summary = run_command(line)
-    expect summary.stdout.lines().map(text => text.words().list().join(" "))
-      == model_summary(sample, rows)
-    expect summary.exit_code == if shortfalls.sum() == 0 { 0 } else { 1 }
-    expect daily.exit_code == summary.exit_code
+    expect run_command("{prepare(soil, sample, rerun)} --daily").stdout == planned.stdout
   })
 }

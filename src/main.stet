@@ -89,6 +89,8 @@ fn load_season(options: Options) -> Season {
     }
   }
 
+  claim if succeeds { result.can_apply_bookings(options.max_irrigation) }
+
   // It has no reasons of its own to refuse them.
   claim if fails {
     parse_today failed _
@@ -165,6 +167,13 @@ fn main() -> u8 {
     } else {
       io.printed() == expected.bytes
         and result == if entries[season.today..].any(entry => is_short(entry)) { 1 } else { 0 }
+    }
+  }
+
+  // The grower is never told to apply more than the equipment can, even on a booked day.
+  claim every load_season(options) returned season {
+    every i, entry in schedule.plan(season, options.max_irrigation) {
+      if i >= season.today { entry.irrigation <= options.max_irrigation }
     }
   }
 

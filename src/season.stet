@@ -76,6 +76,7 @@ pub fn Season.new(soil: Soil, roots: Roots, weather: Weather, today: time.Date? 
   var days = List<Day>(), reached = start_depth
   for at, reading in weather.readings {
     invariant days.size == at
+    invariant every i in 0..at { days[i].date == weather.readings[i].date }
     invariant roots.depth_on(weather.readings[max(at - 1, 0)].date) == reached
     invariant every i in 0..at { tank_follows_figures(days, i, soil, roots) }
 
@@ -92,6 +93,10 @@ pub fn Season.new(soil: Soil, roots: Roots, weather: Weather, today: time.Date? 
       demand: reading.demand,
       given_irrigation: if at < past_days { reading.irrigation else 0 } else { reading.irrigation },
     })
+
+    prove days[max(at - 1, 0)].date == weather.readings[max(at - 1, 0)].date
+    prove roots.depth_on(days[max(at - 1, 0)].date) == reached
+    prove roots.depth_on(days[at].date) == depth
 
     reached = depth
   }
@@ -111,11 +116,16 @@ pub fn Season.end_miss(self, closing: Water) -> Water {
   max(@end_level - closing, 0)
 }
 
+pub spec fn Season.can_apply_bookings(self, max_irrigation: Water) -> Bool {
+  every i in @today..@days.size {
+    if @days[i].given_irrigation is some(amount) { amount <= max_irrigation }
+  }
+}
+
 // Fails at the first booking that's more than the equipment can apply. The record may have more.
 pub fn Season.check_bookings(self, max_irrigation: Water) {
   require @today <= @days.size
-  claim fails
-    == @days[@today..].any(day => day.given_irrigation is some(amount) and amount > max_irrigation)
+  claim succeeds == @can_apply_bookings(max_irrigation)
 
   for day in @days[@today..] {
     if day.given_irrigation is some(amount) and amount > max_irrigation {

@@ -3,11 +3,14 @@
 // Waiting for the soil to reach its limit is too late if the days ahead use more than the equipment
 // can supply. So the season is first worked through backward, to find what each day has to leave
 // in the tank for those that follow.
-part schedule_proofs
+part schedule_proofs, replan_proofs
 
-import ./season { Season }
+import ./roots { Roots }
+import ./season { Season, follows_figures, follows_weather }
+import ./soil { Soil }
 import ./tank { Day, Entry }
 import ./water { Millimeters, Water }
+import ./weather { Reading, Weather }
 
 // Whether `entries` is one way to get through the season with this equipment: it has every day,
 // each opens with what the one before left, and each gets the irrigation that was given for it, or

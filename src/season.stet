@@ -36,6 +36,18 @@ spec fn tank_follows_figures(days: [Day], i: Int, soil: Soil, roots: Roots) -> B
     and day.new_soil_water == soil.water_between(yesterday, depth)
 }
 
+// Whether each day's weather is as it was given. In the record, an empty cell means no water.
+pub spec fn follows_weather(season: Season, weather: Weather) -> Bool {
+  season.days.size == weather.readings.size and every i, day in season.days {
+    reading = weather.readings[i]
+    day.date == reading.date
+      and day.rain == reading.rain
+      and day.demand == reading.demand
+      and day.given_irrigation
+        == if i < season.today and reading.irrigation is none { 0 } else { reading.irrigation }
+  }
+}
+
 // The season is as long as the weather. Without `today`, all of it can still be planned.
 pub fn Season.new(soil: Soil, roots: Roots, weather: Weather, today: time.Date? = none) -> Season {
   claim never panics
@@ -53,18 +65,7 @@ pub fn Season.new(soil: Soil, roots: Roots, weather: Weather, today: time.Date? 
       }
   }
 
-  // Each day's weather is passed on as it was given. In the record, an empty cell means no water.
-  claim if succeeds {
-    result.days.size == weather.readings.size and every i, day in result.days {
-      reading = weather.readings[i]
-      day.date == reading.date
-        and day.rain == reading.rain
-        and day.demand == reading.demand
-        and day.given_irrigation
-          == if i < result.today and reading.irrigation is none { 0 } else { reading.irrigation }
-    }
-  }
-
+  claim if succeeds { follows_weather(result, weather) }
   claim if succeeds { follows_figures(result, soil, roots) }
 
   first = weather.readings.first() else fail Problem.no_weather

@@ -1,0 +1,110 @@
+// Compares a run with a later one, by a grower who has followed its plan and written that down.
+part of schedule
+
+// Moving today on changes no day's figures. The requirements on the two seasons are what
+// `Season.new` claims of its result.
+pub proof fn replanning_changes_nothing(
+  soil: Soil,
+  roots: Roots,
+  max_irrigation: Water,
+  weather: Weather,
+  season: Season,
+  recorded: Weather,
+  rerun: Season,
+  i: Int,
+) {
+  require follows_figures(season, soil, roots), follows_weather(season, weather)
+  require follows_figures(rerun, soil, roots), follows_weather(rerun, recorded)
+  require season.today <= rerun.today, 0 <= i < season.days.size
+  require is_record_of(recorded, weather, plan(season, max_irrigation), rerun.today)
+  claim has_same_figures(plan(rerun, max_irrigation)[i], plan(season, max_irrigation)[i])
+
+  planned = plan(season, max_irrigation)
+  prove every day in 0..season.days.size { is_same_day(rerun.days[day], season.days[day]) } by {
+    prove rerun.days[max(day - 1, 0)].date == season.days[max(day - 1, 0)].date
+  }
+
+  retraces(season, rerun, max_irrigation, planned, plan(rerun, max_irrigation), i)
+}
+
+// Whether `recorded` is `weather`, with what was planned written in for the days before `today`.
+// A day with no watering may have 0 or an empty cell.
+spec fn is_record_of(recorded: Weather, weather: Weather, planned: [Entry], today: Int) -> Bool {
+  recorded.readings.size == weather.readings.size
+    and planned.size == weather.readings.size
+    and every i, reading in recorded.readings {
+      if i < today {
+        reading == Reading { ..weather.readings[i], irrigation: reading.irrigation }
+          and (reading.irrigation else 0) == planned[i].irrigation
+      } else {
+        reading == weather.readings[i]
+      }
+    }
+}
+
+// Whether two entries differ in nothing but who chose the irrigation.
+spec fn has_same_figures(a: Entry, b: Entry) -> Bool {
+  is_same_day(a.day, b.day)
+    and a.opening == b.opening
+    and a.irrigation == b.irrigation
+    and a.used == b.used
+    and a.drained == b.drained
+    and a.closing == b.closing
+}
+
+spec fn is_same_day(a: Day, b: Day) -> Bool {
+  a == Day { ..b, given_irrigation: a.given_irrigation }
+}
+
+// Whether `rerun` is `season`, with what was planned as the given irrigation before its today.
+spec fn is_rerun(rerun: Season, season: Season, planned: [Entry]) -> Bool {
+  rerun.opening == season.opening
+    and rerun.end_level == season.end_level
+    and rerun.days.size == season.days.size
+    and planned.size == season.days.size
+    and every i, day in rerun.days {
+      is_same_day(day, season.days[i])
+        and day.given_irrigation
+          == if i < rerun.today { planned[i].irrigation } else { season.days[i].given_irrigation }
+    }
+}
+
+// Each day opens with the same store. In the record it's then given the same water, and from today
+// on it's decided by the same reserves.
+proof fn retraces(
+  season: Season,
+  rerun: Season,
+  max_irrigation: Water,
+  planned: [Entry],
+  replanned: [Entry],
+  i: Int,
+) {
+  require is_plan(planned, season, max_irrigation), is_plan(replanned, rerun, max_irrigation)
+  require is_rerun(rerun, season, planned), 0 <= i < season.days.size
+  claim has_same_figures(replanned[i], planned[i])
+
+  if i > 0 {
+    retraces(season, rerun, max_irrigation, planned, replanned, i - 1)
+  }
+
+  if i >= rerun.today {
+    reserve_only_looks_ahead(season, rerun, planned, i, max_irrigation)
+    reserve_only_looks_ahead(season, rerun, planned, i, 0)
+  }
+}
+
+proof fn reserve_only_looks_ahead(
+  season: Season,
+  rerun: Season,
+  planned: [Entry],
+  i: Int,
+  daily_irrigation: Water,
+) {
+  require is_rerun(rerun, season, planned), rerun.today <= i < season.days.size
+  claim reserve(rerun, i, daily_irrigation) == reserve(season, i, daily_irrigation)
+  decreases season.days.size - i
+
+  if i + 1 < season.days.size {
+    reserve_only_looks_ahead(season, rerun, planned, i + 1, daily_irrigation)
+  }
+}

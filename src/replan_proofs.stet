@@ -93,6 +93,7 @@ proof fn retraces(
   }
 }
 
+// The prover finds this by itself, but it's the reason: no reserve depends on an earlier day.
 proof fn reserve_only_looks_ahead(
   season: Season,
   rerun: Season,

@@ -82,6 +82,7 @@ fn reserves(season: Season, daily_irrigation: Water) -> List<Water> {
 
   var levels = List.filled(season.days.size, Water(0)), needed: Millimeters = season.end_level
   for at, day in reverse season.days {
+    // `needed` is what the day that's worked out next has to leave, and the later days are done.
     invariant if at > 0 {
       reserve(season, at - 1, daily_irrigation)
         == max(season.days[at - 1].safe_level(), min(needed, season.days[at - 1].capacity))

@@ -114,13 +114,6 @@ spec fn is_plan(entries: [Entry], season: Season, max_irrigation: Water) -> Bool
     and every i in 0..entries.size { follows_reserves(entries[i], season, i, max_irrigation) }
 }
 
-proof fn irrigation_lowers_reserve(season: Season, i: Int, max_irrigation: Water) {
-  claim reserve(season, i, max_irrigation) <= reserve(season, i, 0)
-  decreases season.days.size - i
-
-  if 0 <= i < season.days.size { irrigation_lowers_reserve(season, i + 1, max_irrigation) }
-}
-
 // After each day, the plan either has its reserve, or has as much as any rival.
 proof fn keeps_up(season: Season, max_irrigation: Water, planned: [Entry], rival: [Entry], i: Int) {
   require is_plan(planned, season, max_irrigation), is_feasible(rival, season, max_irrigation)
@@ -173,8 +166,6 @@ proof fn spends_no_more(
     spends_no_more(season, max_irrigation, planned, rival, i - 1)
     rival_needs_reserve(season, max_irrigation, planned, rival, i - 1)
   }
-
-  irrigation_lowers_reserve(season, i, max_irrigation)
 }
 
 // A watering that reaches its target lasts, with no other, until the tank is full.

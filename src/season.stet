@@ -95,10 +95,6 @@ pub fn Season.new(soil: Soil, roots: Roots, weather: Weather, today: time.Date? 
       given_irrigation: if at < past_days { reading.irrigation else 0 } else { reading.irrigation },
     })
 
-    prove days[max(at - 1, 0)].date == weather.readings[max(at - 1, 0)].date
-    prove roots.depth_on(days[max(at - 1, 0)].date) == reached
-    prove roots.depth_on(days[at].date) == depth
-
     reached = depth
   }
 

@@ -36,3 +36,16 @@ rootzone --daily
 [ "$(wc -l < out)" -eq 3652426 ] || { echo "the ledger needs a header, and a row a day"; exit 1; }
 # With no roots yet, irrigation has to meet all of the first day's use.
 expect_line '0000-01-01,0.00,0.00,0.00,1000000000.00,0.00,1000000000.00,0.00,0.00,0.00,0.00,0.00'
+
+# The first 2,500 years are the record, the next are left to the schedule, and the wet half is booked.
+awk 'NR == 1 { print $0 ",irrigation_mm"; next }
+  { year = substr($0, 1, 4) + 0; print $0 "," (year < 2500 || year >= 5000 ? "1000000000" : "") }
+' weather.csv > replan.csv
+mv replan.csv weather.csv
+
+rootzone --today 2500-01-01 --end-moisture 100
+expect_line '2500-01-01 to 9999-12-31: irrigate on [0-9,]* days\.'
+expect_line 'No day falls short\.'
+expect_line '0000-01-01  *1000000000\.00'
+expect_line '9999-12-31  *1000000000\.00'
+expect_line '= Stored at the end  *1000000000\.00'

@@ -36,7 +36,61 @@ This sample has a hot spell that 5 mm a day can't match. The schedule starts ear
     - Drainage              5.43
     = Stored at the end    30.01
 
-Add `--daily` to get each day's water balance as CSV instead. The exit code is 0 if no day falls short, 1 if any does, 2 for bad input and 3 if the output couldn't be written. If its reader goes away, as after `| head`, it ends quietly with 141.
+Add `--daily` to get each day's water balance as CSV instead. The exit code is 0 if no day from today on falls short, 1 if any does, 2 for bad input and 3 if the output couldn't be written. If its reader goes away, as after `| head`, it ends quietly with 141.
+
+## Replanning in mid-season
+Add an `irrigation_mm` column to the weather, and say which day is today. In sample/replan.csv, 20 mm was applied on 5 July, a fertilizer run of 3 mm is booked for the 9th, and the 10th and 11th are days off:
+
+    date,rain_mm,use_mm,irrigation_mm
+    2027-07-01,0,3.8,
+    2027-07-02,0,4.1,
+    2027-07-03,0,4.6,
+    2027-07-04,0,5.4,
+    2027-07-05,0,5.2,20
+    2027-07-06,0,4.8,
+    2027-07-07,0,5.1,
+    2027-07-08,0,5.5,
+    2027-07-09,0,5.3,3
+    2027-07-10,0,4.9,0
+    2027-07-11,0,5.2,0
+    2027-07-12,1.5,4.6,
+
+The season goes on after this forecast, so ask for the root zone to be left 80% full:
+
+    tmp/main sample/roots.csv sample/replan.csv --soil-holds 130 --start-moisture 100 \
+      --deep-moisture 70 --allowable-depletion 45 --max-irrigation 8 \
+      --today 2027-07-07 --end-moisture 80
+
+The schedule waters ahead of the days off, and gets as near to 80% as it can:
+
+    2027-07-07 to 2027-07-12: irrigate on 4 days.
+    No day falls short.
+    The last day ends 4.15 mm below the end moisture.
+
+    Irrigate on    mm
+    2027-07-07   8.00
+    2027-07-08   8.00
+    2027-07-09   3.00
+    2027-07-12   8.00
+
+    Irrigated on     mm
+    2027-07-05    20.00
+
+    Fell short on  by mm
+    2027-07-04      2.99
+
+    Water balance             mm
+      Stored at the start  32.50
+    + Rain                  1.50
+    + Irrigation           47.00
+    + Newly reached soil    4.55
+    - Crop use             58.50
+    - Drainage              0.00
+    = Stored at the end    27.05
+
+The first lines and the tables "Irrigate on" and "Falls short on" cover today onward, and include bookings. "Irrigated on" and "Fell short on" cover the days before. An empty table is left out. The water balance and `--daily` cover every day. This run exits with 0, since its only short day is past, and a missed end moisture isn't a short day.
+
+Next time, write in what you applied, bring the weather up to date and move `--today` on. Keep the earlier rows, since `--start-moisture` describes the first of them.
 
 ## What you supply
 | Option | Meaning |
@@ -46,12 +100,20 @@ Add `--daily` to get each day's water balance as CSV instead. The exit code is 0
 | `--deep-moisture` | How full the soil below the roots is |
 | `--allowable-depletion` | The share that can be spent before the crop suffers |
 | `--max-irrigation` | The most millimeters that the equipment can put into the soil in a day. Use 0 for a rain-fed field |
+| `--today` | Optional. The first day that can still be planned. It has to be one of the weather's dates, and the weather has to have `irrigation_mm`. Without it, today is the weather's first day |
+| `--end-moisture` | Optional. How full the root zone should be when the last day ends, or 0 if it's left out. It never lowers the usual limit |
 
-The three shares are whole percentages of capacity, so write 50 and not 0.5. Water is in millimeters, with at most two decimals. No figure can be negative or above a billion.
+The four shares are whole percentages of capacity, so write 50 and not 0.5. Water is in millimeters, with at most two decimals. No figure can be negative or above a billion.
 
 The two files are CSV, like those in sample/. Columns can be in any order, and others are ignored.
 - **Roots** has `date` and `root_depth_mm`, in whole millimeters. Dates advance and depths never shrink. Roots grow evenly between the dates, and stop after the last. The first date can't be later than the weather's.
-- **Weather** has `date`, `rain_mm` and `use_mm`, the crop's use. It has one row for every day of the season, in order.
+- **Weather** has `date`, `rain_mm` and `use_mm`, the crop's use. It has one row for every day of the season, in order. It may also have `irrigation_mm`, where a filled cell is exactly what that day gets, even if it drains:
+
+| `irrigation_mm` | Before today: the record | From today on |
+|-|-|-|
+| Empty | None was applied | Left to the schedule |
+| 0 | None was applied | A day off |
+| An amount | What was applied, which may exceed `--max-irrigation` | A booking, which is refused if it exceeds `--max-irrigation` |
 
 ## How a day goes
 1. The roots grow, and the water in the soil that they reach joins the store.
@@ -61,7 +123,7 @@ The two files are CSV, like those in sample/. Columns can be in any order, and o
 
 A day **falls short** if it ends with more than the allowable depletion, or if the crop couldn't get all of its use. The figure beside it is how much more water would have saved that day. A deficit carries over, so don't add those figures up.
 
-Watering waits until another day's delay would cause a shortfall, or worsen one, on that day or later. It then refills the root zone as far as the equipment can, leaving out what later rain, newly reached soil or the end of the season would make useless. **The weather is trusted to its last day,** and nothing is kept for afterward, so run it again when the forecast changes.
+Watering waits until another day's delay would cause a shortfall, or worsen one, on that day or later, or would leave the last day further below the end moisture. It then refills the root zone as far as the equipment can, leaving out what later rain, bookings, newly reached soil or the end of the season would make useless. **The weather is trusted to its last day,** and only the end moisture is kept for afterward, so run it again when the forecast changes.
 
 Root depth rounds down to a millimeter, and capacity and its shares to 0.01 mm. Nothing else is rounded.
 
@@ -69,33 +131,35 @@ Root depth rounds down to a millimeter, and capacity and its shares to 0.01 mm. 
 **From your figures to each day:**
 - Each option is used as the figure that it names. If a file is accepted, it was read to its end, and each row that the CSV library found in it is kept, in order, with the values that were decoded.
 - Root depth is known from the first root date on. It meets each given depth, lies on the straight line between them, stays at the last, and never shrinks.
-- The opening store, and each day's capacity, limit and newly reached soil, follow from that depth and the soil figures, rounded as above. Each day has the rain and use that were given for it.
+- The opening store, the end moisture, and each day's capacity, limit and newly reached soil, follow from that depth and the soil figures, rounded as above. Each day has the rain, use and irrigation that were given for it, and an empty cell before today is no irrigation.
 - The books only take from the soil what it had. By any day, newly reached soil has brought the deep soil's moisture for the layer that the roots have grown through, to within 0.02 mm in all. With the opening store, that's never more than the root zone can hold.
-- Once both files' rows are accepted, a season is only refused if it has no weather, or no root depth for its first day.
+- Once both files' rows are accepted, a season is refused if it has no weather, no root depth for its first day, a `--today` that isn't one of its dates or a booking above the equipment's limit, and for no other reason.
 
-**The schedule,** whatever the days are like:
+**The schedule,** whatever the days are like. "Other schedules" are those for the same equipment that keep your record and bookings.
 - Rain, irrigation, use, drainage and newly reached soil explain every change in storage exactly, for each day and in the season's totals.
 - Each day ends between empty and full. Only a full root zone drains, and the crop only goes without when it's empty.
 - A day's shortfall is exactly the extra water that would have saved it.
-- No day gets more than the equipment can apply, and nothing drains on a day that's watered.
-- No other schedule for that equipment leaves any day less short. So a day only falls short if nothing could have saved it.
-- No schedule that does as well on every day uses less water.
-- No watering could have waited. Keep the schedule up to a watering and skip that one, and that day or a later one is shorter, whatever you do afterward.
-- After a watering that's below the equipment's limit, there isn't another until the root zone has been full.
+- Your record and bookings are applied exactly, and nothing is added to them or scheduled before today.
+- No day from today on gets more than the equipment can apply, and nothing drains on a day that the schedule chose to water.
+- No other schedule leaves any day less short, or misses the end moisture by less. So a day only falls short if none of them could have saved it.
+- No other schedule that does as well, on every day and at the end, uses less water.
+- No watering that the schedule chose could have waited. Keep the schedule up to it and skip it, and that day or a later one is shorter, or the end moisture is missed by more, whatever you do afterward.
+- After choosing a watering that's below the equipment's limit, it chooses no other until the root zone has been full.
+- If you follow the plan, record it up to a later `--today` and change nothing else, every day's figures stay the same.
 
 **The output,** for a run that has valid options and finishes:
 - What's printed is the report on that schedule, or its ledger with `--daily`, and nothing else.
-- The report's tables are given every day that falls short and no other, and every watering, in order and with their amounts. The headline is given the counts of both.
+- The report's tables are given every day that falls short and no other, and every watering, in order and with their amounts, split at today. The headline is given the counts of both from today on, and how far the last day ends below the end moisture.
 - The ledger's writer is given a row for each day, in order, with that day's date, irrigation and shortfall.
 - The water balance's lines add up by their signs, and so do the figures for each row of the ledger.
-- The exit code is 1 if any day falls short and 0 if none does, unless the output couldn't be written. If a file is refused, it's 2 and nothing goes to standard output.
+- The exit code is 1 if any day from today on falls short and 0 if none does, unless the output couldn't be written. If a file is refused, it's 2 and nothing goes to standard output.
 
 No index, sum or range check in the program's own code can fail.
 
 ## What's only tested
 The proofs begin at the decoded options and rows, and end at the cells of each table. These lie outside them:
-- Reading the command line and the files, splitting the files into rows and values, and wording a refusal. So it's only tested that a good file is accepted, that spaces change nothing, and that stray quotes can't hide a row.
-- Wording the headline, laying out the tables, putting each total under its own label, and writing the ledger as CSV, with each figure in its own column.
+- Reading the command line and the files, splitting the files into rows and values, and wording a refusal. So it's only tested that a good file is accepted, that spaces change nothing, that stray quotes can't hide a row, and that `--today` is refused without the `irrigation_mm` column.
+- Wording the headline and its line on the end moisture, laying out the tables, putting each total under its own label, and writing the ledger as CSV, with each figure in its own column.
 - That the libraries for those jobs never crash, and that there's enough memory. The program stops if the CSV library can't write a row, which is checked at run time.
 
-The whole report and ledger are compared with a plain model on generated seasons. Those have root dates from a day to three weeks apart, may begin after the first root date, and cross months, years and leap days. Small seasons are compared with every possible schedule. Generated files try notes, quotes, spaces and missing columns. The largest season, of 10,000 years, is run through the built program.
+The whole report and ledger are compared with a plain model on generated seasons, with and without a record, bookings and an end moisture. The model finds each watering by trying amounts, and generated plans are also followed, recorded and rerun. The seasons have root dates from a day to three weeks apart, may begin after the first root date, and cross months, years and leap days. Small seasons are compared with every possible schedule. Generated files try notes, quotes, spaces and missing columns. The largest season, of 10,000 years, is run through the built program, also as a replan.

@@ -37,7 +37,7 @@ rootzone --daily
 # With no roots yet, irrigation has to meet all of the first day's use.
 expect_line '0000-01-01,0.00,0.00,0.00,1000000000.00,0.00,1000000000.00,0.00,0.00,0.00,0.00,0.00'
 
-# The first 2,500 years are the record, the next are left to the schedule, and the wet half is booked.
+# The first quarter is the record, the second is left to the schedule, and the wet half is booked.
 awk 'NR == 1 { print $0 ",irrigation_mm"; next }
   { year = substr($0, 1, 4) + 0; print $0 "," (year < 2500 || year >= 5000 ? "1000000000" : "") }
 ' weather.csv > replan.csv

@@ -1,7 +1,7 @@
 # Notes
 
 ## Open questions
-- **Should a misspelled `irrigation_mm` be caught without `--today`?** Other columns are ignored, and such a run has to answer as it always has. So its bookings and days off are lost without a word. Giving `--today`, even as the first day, catches it.
+None.
 
 ## Rules that must always hold
 1. Water is never invented or lost. Rain, irrigation, use, drainage and newly reached soil explain every change in storage, exactly, for each day and for the season. The soil only brings the water that my figures say it had.
@@ -12,15 +12,21 @@
 6. I'm never told to apply more in a day than my equipment can. Only my record may have more.
 7. I'm never told to waste water. None of those schedules does as well with less.
 8. If I follow the plan, record it, and rerun with a later `--today` and nothing else changed, every day's figures stay the same.
+9. Every watering that the schedule chooses is a whole number of my steps. So those are the only amounts that my equipment can run, in rules 4 and 7. My record and bookings needn't be whole steps.
+10. Without `--irrigation-step`, or with a step of 0.01, every schedule is as it was before there were steps.
 
 ## Other rules
-- The equipment is one figure: the most that it can put into the soil in a day. There's no smallest run, and nothing is lost on the way.
+- The equipment is two figures: the most that it can put into the soil in a day, and its step. The smallest run is one step, and nothing is lost on the way.
+- A step above `--max-irrigation` isn't refused. The schedule then chooses no watering, and names the days that fall short.
+- A booking may be as large as `--max-irrigation`, even where whole steps can't reach that.
+- A whole step is applied even to save 0.01 mm of a shortfall or of the end moisture, and even if the rest of it drains.
+- If one watering can see out the season, it isn't split in two, even where part of its last step drains.
 - A booked day is never topped up, even if it falls short and the equipment could do more. The headline still says that the equipment can't keep up.
 - The end moisture is missed by what the last day's store lacks of it, even where the usual limit is higher. Use that went unmet doesn't add to that.
 - Weather that begins after the first root date starts from the depth that the roots have by then. All of that depth is at `--start-moisture`, so the first day has no newly reached soil.
 - Deep soil keeps its moisture all season. Drainage doesn't wet it.
 - A root depth of 0 is allowed. That tank holds nothing, so only the same day's rain and irrigation can meet the crop's use.
-- The limit and the capacity only apply at the end of a day. So a watering can be more than the root zone holds, by up to that day's use, and a season that starts past the limit isn't short if its first day makes that up.
+- The limit and the capacity only apply at the end of a day. So a watering can be more than the root zone holds, by up to that day's use and part of a step, and a season that starts past the limit isn't short if its first day makes that up.
 - Crop use doesn't slow under stress. The crop takes the given amount until the tank is empty, and "Crop use" in the report is what it really took.
 - Use that went unmet counts in that day's shortfall, but isn't owed on later days.
 - Files are UTF-8, with commas. Blank lines and spaces around a cell are ignored, and an empty cell is refused, not read as 0, except in `irrigation_mm`. A line of only spaces is blank, but a row of empty cells isn't.

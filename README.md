@@ -115,6 +115,8 @@ The two files are CSV, like those in sample/. Columns can be in any order, and o
 | 0 | None was applied | A day off |
 | An amount | What was applied, which may exceed `--max-irrigation` | A booking, which is refused if it exceeds `--max-irrigation` |
 
+**Check the spelling of `irrigation_mm`.** Without `--today`, a misspelled one is ignored like any other column, so its bookings and days off are lost without a word. Giving `--today`, even as the first day, catches it.
+
 ## How a day goes
 1. The roots grow, and the water in the soil that they reach joins the store.
 2. Rain and irrigation come in.

@@ -6,6 +6,7 @@ import io
 import system
 import time
 import ./balance { Balance }
+import ./equipment { Equipment }
 import ./input
 import ./report
 import ./schedule
@@ -155,7 +156,7 @@ fn main() -> u8 {
   // What's printed is the report on the plan, and the exit code says whether a day from today on
   // falls short.
   claim every load_season(options) returned season {
-    entries = schedule.plan(season, options.max_irrigation)
+    entries = schedule.plan(season, Equipment { max_irrigation: options.max_irrigation })
     expected = if options.daily {
       report.ledger(entries)
     } else {
@@ -172,14 +173,14 @@ fn main() -> u8 {
 
   // The grower is never told to apply more than the equipment can, even on a booked day.
   claim every load_season(options) returned season {
-    every i, entry in schedule.plan(season, options.max_irrigation) {
+    every i, entry in schedule.plan(season, Equipment { max_irrigation: options.max_irrigation }) {
       if i >= season.today { entry.irrigation <= options.max_irrigation }
     }
   }
 
   options = cli.read<Options>("rootzone") catch e { return cli.report(e) }
   season = load_season(options) catch e { return stop(:bad_input, "{e.source}: {e.reason}") }
-  entries = schedule.plan(season, options.max_irrigation)
+  entries = schedule.plan(season, Equipment { max_irrigation: options.max_irrigation })
   output = if options.daily {
     report.ledger(entries)
   } else {

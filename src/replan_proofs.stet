@@ -6,7 +6,7 @@ part of schedule
 pub proof fn replanning_changes_nothing(
   soil: Soil,
   roots: Roots,
-  max_irrigation: Water,
+  equipment: Equipment,
   weather: Weather,
   season: Season,
   recorded: Weather,
@@ -16,15 +16,15 @@ pub proof fn replanning_changes_nothing(
   require follows_figures(season, soil, roots), follows_weather(season, weather)
   require follows_figures(rerun, soil, roots), follows_weather(rerun, recorded)
   require season.today <= rerun.today, 0 <= i < season.days.size
-  require is_record_of(recorded, weather, plan(season, max_irrigation), rerun.today)
-  claim has_same_figures(plan(rerun, max_irrigation)[i], plan(season, max_irrigation)[i])
+  require is_record_of(recorded, weather, plan(season, equipment), rerun.today)
+  claim has_same_figures(plan(rerun, equipment)[i], plan(season, equipment)[i])
 
-  planned = plan(season, max_irrigation)
+  planned = plan(season, equipment)
   prove every day in 0..season.days.size { is_same_day(rerun.days[day], season.days[day]) } by {
     prove rerun.days[max(day - 1, 0)].date == season.days[max(day - 1, 0)].date
   }
 
-  retraces(season, rerun, max_irrigation, planned, plan(rerun, max_irrigation), i)
+  retraces(season, rerun, equipment, planned, plan(rerun, equipment), i)
 }
 
 // Whether `recorded` is `weather`, with what was planned written in for the days before `today`.
@@ -74,21 +74,21 @@ spec fn is_rerun(rerun: Season, season: Season, planned: [Entry]) -> Bool {
 proof fn retraces(
   season: Season,
   rerun: Season,
-  max_irrigation: Water,
+  equipment: Equipment,
   planned: [Entry],
   replanned: [Entry],
   i: Int,
 ) {
-  require is_plan(planned, season, max_irrigation), is_plan(replanned, rerun, max_irrigation)
+  require is_plan(planned, season, equipment), is_plan(replanned, rerun, equipment)
   require is_rerun(rerun, season, planned), 0 <= i < season.days.size
   claim has_same_figures(replanned[i], planned[i])
 
   if i > 0 {
-    retraces(season, rerun, max_irrigation, planned, replanned, i - 1)
+    retraces(season, rerun, equipment, planned, replanned, i - 1)
   }
 
   if i >= rerun.today {
-    reserve_only_looks_ahead(season, rerun, planned, i, max_irrigation)
+    reserve_only_looks_ahead(season, rerun, planned, i, equipment.top_setting())
     reserve_only_looks_ahead(season, rerun, planned, i, 0)
   }
 }

@@ -5,6 +5,7 @@
 // in the tank for those that follow.
 part schedule_proofs, replan_proofs
 
+import ./equipment { Equipment }
 import ./roots { Roots }
 import ./season { Season, follows_figures, follows_weather }
 import ./soil { Soil }
@@ -14,14 +15,14 @@ import ./weather { Reading, Weather }
 
 // Whether `entries` is one way to get through the season with this equipment: it has every day,
 // each opens with what the one before left, and each gets the irrigation that was given for it, or
-// else no more than `max_irrigation`.
-pub spec fn is_feasible(entries: [Entry], season: Season, max_irrigation: Water) -> Bool {
+// else an amount that the equipment can be set to.
+pub spec fn is_feasible(entries: [Entry], season: Season, equipment: Equipment) -> Bool {
   entries.size == season.days.size and every i in 0..entries.size {
     entries[i].day == season.days[i]
       and entries[i].opening == stored_before(entries, i, season)
       and match season.days[i].given_irrigation {
         some(given) => entries[i].irrigation == given
-        none => entries[i].irrigation <= max_irrigation
+        none => equipment.can_be_set_to(entries[i].irrigation)
       }
   }
 }
@@ -35,20 +36,21 @@ pub spec fn stored_before(entries: [Entry], i: Int, season: Season) -> Water {
   if 0 < i <= entries.size { entries[i - 1].closing } else { season.opening }
 }
 
-pub fn plan(season: Season, max_irrigation: Water) -> List<Entry> {
-  claim is_feasible(result, season, max_irrigation)
-  claim every i in 0..result.size { follows_reserves(result[i], season, i, max_irrigation) }
+pub fn plan(season: Season, equipment: Equipment) -> List<Entry> {
+  claim is_feasible(result, season, equipment)
+  claim every i in 0..result.size { follows_reserves(result[i], season, i, equipment) }
 
-  // Nothing drains on a day that the schedule chose to water.
+  // Less than a step drains on a day that the schedule chose to water. At 0.01 mm, that's nothing.
   claim every entry in result {
-    if is_scheduled(entry) { entry.drained == 0 }
+    if is_scheduled(entry) { entry.drained < equipment.step }
   }
 
-  triggers = reserves(season, max_irrigation)
+  triggers = reserves(season, equipment.top_setting())
   targets = reserves(season, 0)
+  floors = lasting_levels(season, triggers, targets)
   var entries = List<Entry>(), stored = season.opening
   for i, day in season.days {
-    irrigation = irrigation_for(day, stored, triggers[i], targets[i], max_irrigation)
+    irrigation = irrigation_for(day, stored, triggers[i], floors[i], targets[i], equipment)
     entry = day.run(stored, irrigation)
     entries.push(entry)
     stored = entry.closing
@@ -58,19 +60,23 @@ pub fn plan(season: Season, max_irrigation: Water) -> List<Entry> {
 }
 
 // Below `trigger`, watering can't be put off for another day. Above `target`, more water would
-// only drain or be left over, beyond the end level.
+// only drain or be left over, beyond the end level. A watering rounds down from there, since part
+// of a step that drains may have to be made up with a whole one, but it doesn't go below `floor`.
 fn irrigation_for(
   day: Day,
   opening: Water,
   trigger: Water,
+  floor: Water,
   target: Water,
-  max_irrigation: Water,
+  equipment: Equipment,
 ) -> Water {
-  require trigger <= target
+  require trigger <= floor <= target
 
   if day.given_irrigation is some(given) { return given }
   unwatered = opening + day.net_gain()
-  if unwatered < trigger { min(target - unwatered, max_irrigation) } else { 0 }
+  if unwatered >= trigger { return 0 }
+  refill = max(equipment.round_down(target - unwatered), equipment.round_up(floor - unwatered))
+  min(refill, equipment.top_setting())
 }
 
 // For each day, the least that it can end with so that no day from then on falls short and the end
@@ -92,6 +98,24 @@ fn reserves(season: Season, daily_irrigation: Water) -> List<Water> {
 
     levels[at] = max(day.safe_level(), min(needed, day.capacity))
     needed = levels[at] - day.net_gain() - (day.given_irrigation else daily_irrigation)
+  }
+
+  levels
+}
+
+// For each day, the least that a watering can leave and still last: no trigger is passed before the
+// season ends, or before the targets are cut off by a full tank. One that left less would need
+// another step by then, so applying that step now costs nothing.
+fn lasting_levels(season: Season, triggers: [Water], targets: [Water]) -> List<Water> {
+  require triggers.size == season.days.size, targets.size == season.days.size
+
+  var levels = copy triggers
+  for next in reverse 1..season.days.size {
+    at = next - 1
+    gain = season.days[next].net_gain() + (season.days[next].given_irrigation else 0)
+    if targets[next] - gain <= season.days[at].capacity {
+      levels[at] = max(triggers[at], levels[next] - gain)
+    }
   }
 
   levels

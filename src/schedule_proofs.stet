@@ -5,64 +5,64 @@ part of schedule
 // No rival leaves any day less short. So a day only falls short if nothing could have saved it.
 pub proof fn no_rival_protects_better(
   season: Season,
-  max_irrigation: Water,
+  equipment: Equipment,
   rival: [Entry],
   i: Int,
 ) {
-  require is_feasible(rival, season, max_irrigation), 0 <= i < season.days.size
-  claim plan(season, max_irrigation)[i].shortfall() <= rival[i].shortfall()
+  require is_feasible(rival, season, equipment), 0 <= i < season.days.size
+  claim plan(season, equipment)[i].shortfall() <= rival[i].shortfall()
 
-  keeps_up(season, max_irrigation, plan(season, max_irrigation), rival, i)
+  keeps_up(season, equipment, plan(season, equipment), rival, i)
 }
 
 // No rival misses the end moisture by less.
-pub proof fn no_rival_ends_nearer(season: Season, max_irrigation: Water, rival: [Entry]) {
-  require is_feasible(rival, season, max_irrigation)
-  claim final_miss(plan(season, max_irrigation), season) <= final_miss(rival, season)
+pub proof fn no_rival_ends_nearer(season: Season, equipment: Equipment, rival: [Entry]) {
+  require is_feasible(rival, season, equipment)
+  claim final_miss(plan(season, equipment), season) <= final_miss(rival, season)
 
   if rival.size > 0 {
-    keeps_up(season, max_irrigation, plan(season, max_irrigation), rival, rival.size - 1)
+    keeps_up(season, equipment, plan(season, equipment), rival, rival.size - 1)
   }
 }
 
 // A rival that does as well, on every day and at the end, uses at least as much water.
-pub proof fn no_rival_uses_less(season: Season, max_irrigation: Water, rival: [Entry]) {
-  require is_feasible(rival, season, max_irrigation)
-  require does_as_well(rival, plan(season, max_irrigation), season, from: 0)
-  claim applied(plan(season, max_irrigation)) <= applied(rival)
+pub proof fn no_rival_uses_less(season: Season, equipment: Equipment, rival: [Entry]) {
+  require is_feasible(rival, season, equipment)
+  require does_as_well(rival, plan(season, equipment), season, from: 0)
+  claim applied(plan(season, equipment)) <= applied(rival)
 
-  planned = plan(season, max_irrigation)
+  planned = plan(season, equipment)
   if planned.size > 0 {
-    spends_no_more(season, max_irrigation, planned, rival, planned.size - 1)
+    spends_no_more(season, equipment, planned, rival, planned.size - 1)
   }
 }
 
 // No watering could have waited. A rival that begins that day with no more in the tank, and skips
 // it, ends up shorter on that day or a later one, or further from the end moisture, whatever else
 // it does.
-pub proof fn no_watering_can_wait(season: Season, max_irrigation: Water, rival: [Entry], i: Int) {
-  require is_feasible(rival, season, max_irrigation), 0 <= i < season.days.size
-  require is_scheduled(plan(season, max_irrigation)[i])
-  require rival[i].irrigation == 0, rival[i].opening <= plan(season, max_irrigation)[i].opening
-  claim not does_as_well(rival, plan(season, max_irrigation), season, from: i)
+pub proof fn no_watering_can_wait(season: Season, equipment: Equipment, rival: [Entry], i: Int) {
+  require is_feasible(rival, season, equipment), 0 <= i < season.days.size
+  require is_scheduled(plan(season, equipment)[i])
+  require rival[i].irrigation == 0, rival[i].opening <= plan(season, equipment)[i].opening
+  claim not does_as_well(rival, plan(season, equipment), season, from: i)
 
-  planned = plan(season, max_irrigation)
+  planned = plan(season, equipment)
   if does_as_well(rival, planned, season, from: i) {
-    rival_needs_reserve(season, max_irrigation, planned, rival, i)
+    rival_needs_reserve(season, equipment, planned, rival, i)
   }
 }
 
 // No watering is cut short to be made up later. If the equipment could have applied more on day i,
 // the next watering only comes after the tank has been full.
-pub proof fn no_watering_stops_short(season: Season, max_irrigation: Water, i: Int, later: Int) {
+pub proof fn no_watering_stops_short(season: Season, equipment: Equipment, i: Int, later: Int) {
   require 0 <= i < later < season.days.size
-  require is_scheduled(plan(season, max_irrigation)[i])
-  require plan(season, max_irrigation)[i].irrigation < max_irrigation
-  require is_scheduled(plan(season, max_irrigation)[later])
-  claim not is_never_full(plan(season, max_irrigation), i, later)
+  require is_scheduled(plan(season, equipment)[i])
+  require plan(season, equipment)[i].irrigation < equipment.top_setting()
+  require is_scheduled(plan(season, equipment)[later])
+  claim not is_never_full(plan(season, equipment), i, later)
 
-  planned = plan(season, max_irrigation)
-  if is_never_full(planned, i, later) { coasts(season, max_irrigation, planned, i, later) }
+  planned = plan(season, equipment)
+  if is_never_full(planned, i, later) { coasts(season, equipment, planned, i, later) }
 }
 
 spec fn is_never_full(entries: [Entry], from: Int, to: Int) -> Bool {
@@ -98,48 +98,48 @@ spec fn reserve(season: Season, i: Int, daily_irrigation: Water) -> Water {
   max(day.safe_level(), min(needed, day.capacity))
 }
 
-spec fn follows_reserves(entry: Entry, season: Season, i: Int, max_irrigation: Water) -> Bool {
+spec fn follows_reserves(entry: Entry, season: Season, i: Int, equipment: Equipment) -> Bool {
   unwatered = entry.opening + entry.day.net_gain()
   if entry.day.given_irrigation is some(given) {
     entry.irrigation == given
-  } else if unwatered < reserve(season, i, max_irrigation) {
-    entry.irrigation == min(reserve(season, i, 0) - unwatered, max_irrigation)
+  } else if unwatered < reserve(season, i, equipment.top_setting()) {
+    entry.irrigation == min(reserve(season, i, 0) - unwatered, equipment.top_setting())
   } else {
     entry.irrigation == 0
   }
 }
 
-spec fn is_plan(entries: [Entry], season: Season, max_irrigation: Water) -> Bool {
-  is_feasible(entries, season, max_irrigation)
-    and every i in 0..entries.size { follows_reserves(entries[i], season, i, max_irrigation) }
+spec fn is_plan(entries: [Entry], season: Season, equipment: Equipment) -> Bool {
+  is_feasible(entries, season, equipment)
+    and every i in 0..entries.size { follows_reserves(entries[i], season, i, equipment) }
 }
 
 // After each day, the plan either has its reserve, or has as much as any rival.
-proof fn keeps_up(season: Season, max_irrigation: Water, planned: [Entry], rival: [Entry], i: Int) {
-  require is_plan(planned, season, max_irrigation), is_feasible(rival, season, max_irrigation)
+proof fn keeps_up(season: Season, equipment: Equipment, planned: [Entry], rival: [Entry], i: Int) {
+  require is_plan(planned, season, equipment), is_feasible(rival, season, equipment)
   require 0 <= i < season.days.size
-  claim planned[i].closing >= min(reserve(season, i, max_irrigation), rival[i].closing)
+  claim planned[i].closing >= min(reserve(season, i, equipment.top_setting()), rival[i].closing)
   claim planned[i].shortfall() <= rival[i].shortfall()
 
-  if i > 0 { keeps_up(season, max_irrigation, planned, rival, i - 1) }
+  if i > 0 { keeps_up(season, equipment, planned, rival, i - 1) }
 }
 
 // A rival that fell below both the reserve and the plan would be shorter on some later day, or
 // further from the end moisture.
 proof fn rival_needs_reserve(
   season: Season,
-  max_irrigation: Water,
+  equipment: Equipment,
   planned: [Entry],
   rival: [Entry],
   i: Int,
 ) {
-  require is_plan(planned, season, max_irrigation), is_feasible(rival, season, max_irrigation)
+  require is_plan(planned, season, equipment), is_feasible(rival, season, equipment)
   require does_as_well(rival, planned, season, from: i), 0 <= i < season.days.size
-  claim rival[i].closing >= min(reserve(season, i, max_irrigation), planned[i].closing)
+  claim rival[i].closing >= min(reserve(season, i, equipment.top_setting()), planned[i].closing)
   decreases season.days.size - i
 
   if i + 1 < season.days.size {
-    rival_needs_reserve(season, max_irrigation, planned, rival, i + 1)
+    rival_needs_reserve(season, equipment, planned, rival, i + 1)
   }
 }
 
@@ -152,29 +152,29 @@ spec fn useful_stock(entry: Entry, season: Season, i: Int) -> Int {
 // useful.
 proof fn spends_no_more(
   season: Season,
-  max_irrigation: Water,
+  equipment: Equipment,
   planned: [Entry],
   rival: [Entry],
   i: Int,
 ) {
-  require is_plan(planned, season, max_irrigation), is_feasible(rival, season, max_irrigation)
+  require is_plan(planned, season, equipment), is_feasible(rival, season, equipment)
   require does_as_well(rival, planned, season, from: 0), 0 <= i < season.days.size
   claim applied(planned[..i + 1]) - useful_stock(planned[i], season, i)
     <= applied(rival[..i + 1]) - useful_stock(rival[i], season, i)
 
   if i > 0 {
-    spends_no_more(season, max_irrigation, planned, rival, i - 1)
-    rival_needs_reserve(season, max_irrigation, planned, rival, i - 1)
+    spends_no_more(season, equipment, planned, rival, i - 1)
+    rival_needs_reserve(season, equipment, planned, rival, i - 1)
   }
 }
 
 // A watering that reaches its target lasts, with no other, until the tank is full.
-proof fn coasts(season: Season, max_irrigation: Water, planned: [Entry], i: Int, later: Int) {
-  require is_plan(planned, season, max_irrigation), 0 <= i <= later < season.days.size
-  require is_scheduled(planned[i]), planned[i].irrigation < max_irrigation
+proof fn coasts(season: Season, equipment: Equipment, planned: [Entry], i: Int, later: Int) {
+  require is_plan(planned, season, equipment), 0 <= i <= later < season.days.size
+  require is_scheduled(planned[i]), planned[i].irrigation < equipment.top_setting()
   require is_never_full(planned, i, later)
   claim planned[later].closing >= reserve(season, later, 0)
   claim if later > i { not is_scheduled(planned[later]) }
 
-  if later > i { coasts(season, max_irrigation, planned, i, later - 1) }
+  if later > i { coasts(season, equipment, planned, i, later - 1) }
 }

@@ -1,14 +1,11 @@
 // The amounts that the grower's equipment can be set to.
 import ./water { Millimeters, Water }
 
-pub type Step = Water where it > 0
-
-// Water is counted in hundredths, so every amount is a whole number of these.
-pub const finest_step: Step = 0.01
+pub type Step = Millimeters where 0.01 <= it <= 1_000_000_000  // with Water's limit
 
 pub data Equipment {
-  max_irrigation: Water,     // the most that it can apply in a day
-  step: Step = finest_step,  // it can only be set to whole multiples of this
+  max_irrigation: Water,  // the most that it can apply in a day
+  step: Step,             // it can only be set to whole multiples of this
 }
 
 pub spec fn Equipment.can_be_set_to(self, amount: Water) -> Bool {

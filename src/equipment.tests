@@ -9,5 +9,5 @@ test "the top setting is the most whole steps that a day allows" {
   expect Equipment { max_irrigation: 12, step: 4 }.top_setting() == 12
   expect Equipment { max_irrigation: 12, step: 5 }.top_setting() == 10
   expect Equipment { max_irrigation: 12, step: 12.01 }.top_setting() == 0
-  expect Equipment { max_irrigation: 4.39 }.top_setting() == 4.39
+  expect Equipment { max_irrigation: 4.39, step: 0.01 }.top_setting() == 4.39
 }

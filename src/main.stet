@@ -6,7 +6,7 @@ import io
 import system
 import time
 import ./balance { Balance }
-import ./equipment { Equipment }
+import ./equipment { Equipment, Step }
 import ./input
 import ./report
 import ./schedule
@@ -24,6 +24,7 @@ data Options {
   deep_moisture: Percent,  // how full the soil below the roots is
   allowable_depletion: Percent,  // the share of capacity that can be spent before the crop suffers
   max_irrigation: Water,  // the most that the equipment can apply in a day
+  irrigation_step: Step = 0.01,  // the equipment can only be set to whole multiples of this
   today: Text?,  // the first day that can still be planned, if not the weather's first
   end_moisture: Percent = 0,  // how full the root zone should be when the last day ends
   daily: Bool,  // print each day's water balance as CSV, in place of the report
@@ -37,8 +38,15 @@ Options is cli.Cli {
   deep_moisture as "--deep-moisture PERCENT",
   allowable_depletion as "--allowable-depletion PERCENT",
   max_irrigation as "--max-irrigation MM",
+  irrigation_step as "--irrigation-step MM",
   today as "--today DATE",
   end_moisture as "--end-moisture PERCENT"
+}
+
+fn Options.equipment(self) -> Equipment {
+  claim result.max_irrigation == @max_irrigation and result.step == @irrigation_step
+
+  Equipment { max_irrigation: @max_irrigation, step: @irrigation_step }
 }
 
 table Exit    | code: u8 {
@@ -156,7 +164,7 @@ fn main() -> u8 {
   // What's printed is the report on the plan, and the exit code says whether a day from today on
   // falls short.
   claim every load_season(options) returned season {
-    entries = schedule.plan(season, Equipment { max_irrigation: options.max_irrigation })
+    entries = schedule.plan(season, options.equipment())
     expected = if options.daily {
       report.ledger(entries)
     } else {
@@ -171,16 +179,19 @@ fn main() -> u8 {
     }
   }
 
-  // The grower is never told to apply more than the equipment can, even on a booked day.
+  // The grower is never told to apply more than the equipment can, even on a booked day. What
+  // the schedule chooses is a whole number of their steps.
   claim every load_season(options) returned season {
-    every i, entry in schedule.plan(season, Equipment { max_irrigation: options.max_irrigation }) {
-      if i >= season.today { entry.irrigation <= options.max_irrigation }
+    every i, entry in schedule.plan(season, options.equipment()) {
+      (i < season.today or entry.irrigation <= options.max_irrigation)
+        and (season.days[i].given_irrigation is not none
+          or entry.irrigation.units % options.irrigation_step.units == 0)
     }
   }
 
   options = cli.read<Options>("rootzone") catch e { return cli.report(e) }
   season = load_season(options) catch e { return stop(:bad_input, "{e.source}: {e.reason}") }
-  entries = schedule.plan(season, Equipment { max_irrigation: options.max_irrigation })
+  entries = schedule.plan(season, options.equipment())
   output = if options.daily {
     report.ledger(entries)
   } else {

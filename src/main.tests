@@ -617,7 +617,16 @@ fn Sample.root_points(self) -> List<(Int, Int)> {
 fn decimal(hundredths: Int) -> Text { "{hundredths / 100}.{(hundredths % 100).zero_pad(2)}" }
 
 // What the grower adds to a sample. With no `cells`, the weather has no irrigation column.
-data Run { limit: Int, cells: List<Int?> = [], today: Int? = none }
+data Run { limit: Int, step: Int? = none, cells: List<Int?> = [], today: Int? = none }
+
+// Every amount that the equipment can be set to, in order.
+fn Run.settings(self) -> List<Int> {
+  var amounts = List<Int>()
+  for amount in 0..=@limit by (@step else 1) { amounts.push(amount) }
+  amounts
+}
+
+fn Run.top(self) -> Int { @limit - @limit % (@step else 1) }
 
 // The sample's irrigation is the record before today, and after that is cut to what can be booked.
 fn replan_of(sample: Sample, limit: Int, today: Int?) -> Run {
@@ -654,6 +663,7 @@ fn prepare(soil: Soil, sample: Sample, run: Run) -> Text {
     "roots.csv weather.csv --soil-holds {soil.holds} --start-moisture {soil.start_moisture}"
       + " --deep-moisture {soil.deep_moisture} --allowable-depletion {soil.allowable_depletion}"
       + " --max-irrigation {decimal(run.limit)}"
+  if run.step is some(step) { line.add(" --irrigation-step {decimal(step)}") }
   if run.today is some(day) { line.add(" --today {sample.date(day)}") }
   if soil.end_moisture > 0 { line.add(" --end-moisture {soil.end_moisture}") }
   line
@@ -739,16 +749,37 @@ fn model_irrigation(soil: Soil, sample: Sample, run: Run, so_far: [Int]) -> Int 
   if run.given(so_far.size) is some(given) { return given }
 
   // It waits if running flat out from tomorrow does as well as from today.
-  harm_of_waiting = model_harm(soil, sample, finish(sample, run, so_far + [0], run.limit))
-  if harm_of_waiting == model_harm(soil, sample, finish(sample, run, so_far, run.limit)) {
-    return 0
-  }
+  best = model_harm(soil, sample, finish(sample, run, so_far, run.top()))
+  if model_harm(soil, sample, finish(sample, run, so_far + [0], run.top())) == best { return 0 }
 
-  // It then applies all that would do any good if this were the last watering.
-  least_harm = model_harm(soil, sample, finish(sample, run, so_far + [run.limit], 0))
-  List.filled_by(run.limit, amount => amount).partition_point(amount => {
+  // The refill is all that would do any good if this were the last watering.
+  least_harm = model_harm(soil, sample, finish(sample, run, so_far + [run.top()], 0))
+  refill = List.filled_by(run.top(), amount => amount).partition_point(amount => {
     model_harm(soil, sample, finish(sample, run, so_far + [amount], 0)) > least_harm
   })
+
+  settings = run.settings()
+  above = settings.partition_point(amount => amount < refill)
+  if settings[above] == refill { return refill }
+
+  // Between two steps, it takes the lower if that does as well with no other watering for a while.
+  days = model_horizon(soil, sample, finish(sample, run, so_far + [refill], 0), so_far.size)
+  coasting = finish(sample, run, so_far + [settings[above - 1]], 0)[..days]
+  lasts = model_harm(soil, sample, finish(sample, run, coasting, run.top())) == best
+  settings[if lasts { above - 1 } else { above }]
+}
+
+// How many of the season's days a refill on day `from` has to cover. That's all of them if it sees
+// out the season, and otherwise up to the last full tank before it runs short.
+fn model_horizon(soil: Soil, sample: Sample, irrigations: [Int], from: Int) -> Int {
+  rows = model_ledger(soil, sample, irrigations)
+  var days = from + 1
+  for day in from..rows.size {
+    if rows[day][Int(Column.short)] > 0 { return days }
+    if rows[day][Int(Column.depletion)] == 0 { days = day + 1 }
+  }
+
+  if model_end_miss(soil, rows) > 0 { days } else { rows.size }
 }
 
 fn nonzero_days(sample: Sample, amounts: [Int], from: Int, to: Int) -> List<Text> {
@@ -824,9 +855,12 @@ fn compare_with_model(soil: Soil, sample: Sample, run: Run) {
 
   today = run.today else 0
   expect irrigations[today..].all(amount => amount <= run.limit)
+  for i, amount in irrigations {
+    if run.given(i) is none { expect amount % (run.step else 1) == 0 }
+  }
 
   // A day is only as short as it would be with the equipment running flat out whenever it may.
-  flat_out = model_ledger(soil, sample, finish(sample, run, [], run.limit))
+  flat_out = model_ledger(soil, sample, finish(sample, run, [], run.top()))
   shortfalls = column_of(flat_out, :short)
   expect column_of(rows, :short) == shortfalls
   expect model_end_miss(soil, rows) == model_end_miss(soil, flat_out)
@@ -854,17 +888,49 @@ test "so does following a replan" (soil: Soil, sample: Sample, limit: Hundredths
   with_tool(() => compare_with_model(soil, sample, run))
 }
 
+type StepSize = Int where 1 <= it <= 1500
+
+// The limit is drawn as steps and a remainder, so that it's seldom less than one step.
+type StepCount = Int where 0 <= it <= 8
+
+test "so does following a schedule in whole steps" (
+  soil: Soil,
+  sample: Sample,
+  step: StepSize,
+  steps: StepCount,
+  spare: Hundredths,
+  today: Position?,
+) with scenarios {
+  limit = steps * step + spare % step
+  run = if today is some(day) {
+    replan_of(sample, limit, day % sample.days.size)
+  } else {
+    Run { limit }
+  }
+
+  with_tool(() => compare_with_model(soil, sample, Run { ..run, step }))
+}
+
+test "a step of 0.01 is the same as none" (soil: Soil, sample: Sample, limit: Hundredths)
+    with scenarios {
+  with_tool(() => {
+    line = "{prepare(soil, sample, replan_of(sample, limit, none))} --daily"
+    expect run_command("{line} --irrigation-step 0.01") == run_command(line)
+  })
+}
+
 test "following the plan, recording it and moving today on changes no day's figures" (
   soil: Soil,
   sample: Sample,
   limit: Hundredths,
+  step: StepSize?,
   start: Position,
   days_later: Position,
   writes_zeros: Bool,
 ) with scenarios {
   today = start % sample.days.size
   later = today + days_later % (sample.days.size - today)
-  run = replan_of(sample, limit, today)
+  run = Run { ..replan_of(sample, limit, today), step }
   with_tool(() => {
     planned = run_command("{prepare(soil, sample, run)} --daily")
     var rerun = Run { ..run, today: later }

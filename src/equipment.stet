@@ -27,7 +27,7 @@ pub fn Equipment.round_down(self, amount: Millimeters) -> Millimeters {
 }
 
 pub fn Equipment.round_up(self, amount: Millimeters) -> Millimeters {
-  require amount >= 0
+  require 0 <= amount <= 2_000_000_000  // enough to fill the largest tank and meet a day's use
   claim result.units % @step.units == 0 and amount <= result and result - amount < @step
 
   Millimeters.units(amount.units.round_up(@step.units))

@@ -89,7 +89,6 @@ proof fn retraces(
 
   if i >= rerun.today {
     reserve_only_looks_ahead(season, rerun, planned, i, equipment.top_setting())
-    reserve_only_looks_ahead(season, rerun, planned, i, 0)
   }
 }
 
@@ -103,6 +102,8 @@ proof fn reserve_only_looks_ahead(
 ) {
   require is_rerun(rerun, season, planned), rerun.today <= i < season.days.size
   claim reserve(rerun, i, daily_irrigation) == reserve(season, i, daily_irrigation)
+  claim reserve(rerun, i, 0) == reserve(season, i, 0)
+  claim lasting_level(rerun, i, daily_irrigation) == lasting_level(season, i, daily_irrigation)
   decreases season.days.size - i
 
   if i + 1 < season.days.size {

@@ -47,7 +47,7 @@ pub fn plan(season: Season, equipment: Equipment) -> List<Entry> {
 
   triggers = reserves(season, equipment.top_setting())
   targets = reserves(season, 0)
-  floors = lasting_levels(season, triggers, targets)
+  floors = lasting_levels(season, equipment.top_setting(), targets)
   var entries = List<Entry>(), stored = season.opening
   for i, day in season.days {
     irrigation = irrigation_for(day, stored, triggers[i], floors[i], targets[i], equipment)
@@ -106,15 +106,22 @@ fn reserves(season: Season, daily_irrigation: Water) -> List<Water> {
 // For each day, the least that a watering can leave and still last: no trigger is passed before the
 // season ends, or before the targets are cut off by a full tank. One that left less would need
 // another step by then, so applying that step now costs nothing.
-fn lasting_levels(season: Season, triggers: [Water], targets: [Water]) -> List<Water> {
-  require triggers.size == season.days.size, targets.size == season.days.size
+fn lasting_levels(season: Season, daily_irrigation: Water, targets: [Water]) -> List<Water> {
+  require targets.size == season.days.size
+  proved require every i in 0..targets.size { targets[i] == reserve(season, i, 0) }
+  claim result.size == season.days.size
+  claim every i in 0..result.size { result[i] == lasting_level(season, i, daily_irrigation) }
 
-  var levels = copy triggers
-  for next in reverse 1..season.days.size {
-    at = next - 1
-    gain = season.days[next].net_gain() + (season.days[next].given_irrigation else 0)
-    if targets[next] - gain <= season.days[at].capacity {
-      levels[at] = max(triggers[at], levels[next] - gain)
+  var levels = reserves(season, daily_irrigation)
+  for at in reverse 0..levels.size {
+    invariant levels.size == season.days.size
+    invariant every i in 0..at { levels[i] == reserve(season, i, daily_irrigation) }
+    invariant every i in at..levels.size { levels[i] == lasting_level(season, i, daily_irrigation) }
+
+    next = season.days.get(at + 1) else continue
+    gain = next.net_gain() + (next.given_irrigation else 0)
+    if targets[at + 1] - gain <= season.days[at].capacity {
+      levels[at] = max(levels[at], levels[at + 1] - gain)
     }
   }
 

@@ -34,6 +34,7 @@ pub proof fn no_rival_uses_less(season: Season, equipment: Equipment, rival: [En
   planned = plan(season, equipment)
   if planned.size > 0 {
     spends_no_more(season, equipment, planned, rival, planned.size - 1)
+    differ_by_steps(season, equipment, planned, rival, planned.size)
   }
 }
 
@@ -52,21 +53,25 @@ pub proof fn no_watering_can_wait(season: Season, equipment: Equipment, rival: [
   }
 }
 
-// No watering is cut short to be made up later. If the equipment could have applied more on day i,
-// the next watering only comes after the tank has been full.
+// No watering is cut short to be made up later. If the equipment could have applied a step more on
+// day i, the next watering only comes after the tank has had no room for a step.
 pub proof fn no_watering_stops_short(season: Season, equipment: Equipment, i: Int, later: Int) {
   require 0 <= i < later < season.days.size
   require is_scheduled(plan(season, equipment)[i])
-  require plan(season, equipment)[i].irrigation < equipment.top_setting()
+  require plan(season, equipment)[i].irrigation + equipment.step <= equipment.max_irrigation
   require is_scheduled(plan(season, equipment)[later])
-  claim not is_never_full(plan(season, equipment), i, later)
+  claim not always_has_room(plan(season, equipment), equipment.step, i, later)
 
   planned = plan(season, equipment)
-  if is_never_full(planned, i, later) { coasts(season, equipment, planned, i, later) }
+  if always_has_room(planned, equipment.step, i, later) {
+    coasts(season, equipment, planned, i, later)
+  }
 }
 
-spec fn is_never_full(entries: [Entry], from: Int, to: Int) -> Bool {
-  every i in max(from, 0)..min(to, entries.size) { entries[i].closing < entries[i].day.capacity }
+spec fn always_has_room(entries: [Entry], room: Water, from: Int, to: Int) -> Bool {
+  every i in max(from, 0)..min(to, entries.size) {
+    entries[i].closing + room <= entries[i].day.capacity
+  }
 }
 
 spec fn final_miss(entries: [Entry], season: Season) -> Water {
@@ -98,12 +103,27 @@ spec fn reserve(season: Season, i: Int, daily_irrigation: Water) -> Water {
   max(day.safe_level(), min(needed, day.capacity))
 }
 
+// What a watering on day i has to leave, to pass no trigger before the targets are cut off.
+spec fn lasting_level(season: Season, i: Int, daily_irrigation: Water) -> Water {
+  claim reserve(season, i, daily_irrigation) <= result <= reserve(season, i, 0)
+  decreases season.days.size - i
+
+  trigger = reserve(season, i, daily_irrigation)
+  day = season.days.get(i) else return trigger
+  next = season.days.get(i + 1) else return trigger
+  gain = next.net_gain() + (next.given_irrigation else 0)
+  if reserve(season, i + 1, 0) - gain > day.capacity { return trigger }
+  max(trigger, lasting_level(season, i + 1, daily_irrigation) - gain)
+}
+
 spec fn follows_reserves(entry: Entry, season: Season, i: Int, equipment: Equipment) -> Bool {
   unwatered = entry.opening + entry.day.net_gain()
   if entry.day.given_irrigation is some(given) {
     entry.irrigation == given
   } else if unwatered < reserve(season, i, equipment.top_setting()) {
-    entry.irrigation == min(reserve(season, i, 0) - unwatered, equipment.top_setting())
+    down = equipment.round_down(reserve(season, i, 0) - unwatered)
+    up = equipment.round_up(lasting_level(season, i, equipment.top_setting()) - unwatered)
+    entry.irrigation == min(max(down, up), equipment.top_setting())
   } else {
     entry.irrigation == 0
   }
@@ -149,7 +169,7 @@ spec fn useful_stock(entry: Entry, season: Season, i: Int) -> Int {
 }
 
 // If the plan has applied more than a rival so far, the difference is still in the tank, and
-// useful.
+// useful. Or else the plan has rounded up, to a step that the rival still has to apply.
 proof fn spends_no_more(
   season: Season,
   equipment: Equipment,
@@ -159,21 +179,39 @@ proof fn spends_no_more(
 ) {
   require is_plan(planned, season, equipment), is_feasible(rival, season, equipment)
   require does_as_well(rival, planned, season, from: 0), 0 <= i < season.days.size
-  claim applied(planned[..i + 1]) - useful_stock(planned[i], season, i)
-    <= applied(rival[..i + 1]) - useful_stock(rival[i], season, i)
+
+  spec extra = applied(planned[..i + 1]) - applied(rival[..i + 1])
+  spec rival_stock = useful_stock(rival[i], season, i)
+  spec lasting = lasting_level(season, i, equipment.top_setting()).units
+  claim extra <= useful_stock(planned[i], season, i) - rival_stock
+    or (planned[i].closing >= reserve(season, i, 0)
+      and extra - equipment.step.units < lasting - rival_stock)
 
   if i > 0 {
     spends_no_more(season, equipment, planned, rival, i - 1)
+    differ_by_steps(season, equipment, planned, rival, i)
     rival_needs_reserve(season, equipment, planned, rival, i - 1)
   }
 }
 
-// A watering that reaches its target lasts, with no other, until the tank is full.
+// Two schedules have the same given irrigation, so their totals are whole steps apart.
+proof fn differ_by_steps(season: Season, equipment: Equipment, a: [Entry], b: [Entry], days: Int) {
+  require is_feasible(a, season, equipment), is_feasible(b, season, equipment)
+  require 0 <= days <= season.days.size
+  claim (applied(a[..days]) - applied(b[..days])) % equipment.step.units == 0
+
+  if days > 0 { differ_by_steps(season, equipment, a, b, days - 1) }
+}
+
+// A watering that comes within a step of its target lasts, with no other, until the tank is within
+// a step of full.
 proof fn coasts(season: Season, equipment: Equipment, planned: [Entry], i: Int, later: Int) {
   require is_plan(planned, season, equipment), 0 <= i <= later < season.days.size
-  require is_scheduled(planned[i]), planned[i].irrigation < equipment.top_setting()
-  require is_never_full(planned, i, later)
-  claim planned[later].closing >= reserve(season, later, 0)
+  require is_scheduled(planned[i]),
+    planned[i].irrigation + equipment.step <= equipment.max_irrigation
+  require always_has_room(planned, equipment.step, i, later)
+  claim planned[later].closing + equipment.step > reserve(season, later, 0)
+  claim planned[later].closing >= lasting_level(season, later, equipment.top_setting())
   claim if later > i { not is_scheduled(planned[later]) }
 
   if later > i { coasts(season, equipment, planned, i, later - 1) }

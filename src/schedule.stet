@@ -3,7 +3,7 @@
 // Waiting for the soil to reach its limit is too late if the days ahead use more than the equipment
 // can supply. So the season is first worked through backward, to find what each day has to leave
 // in the tank for those that follow.
-part schedule_proofs, replan_proofs
+part schedule_proofs, replan_proofs, step_proofs
 
 import ./equipment { Equipment }
 import ./roots { Roots }

@@ -37,6 +37,15 @@ rootzone --daily
 # With no roots yet, irrigation has to meet all of the first day's use.
 expect_line '0000-01-01,0.00,0.00,0.00,1000000000.00,0.00,1000000000.00,0.00,0.00,0.00,0.00,0.00'
 
+# With the largest step, each watering is a billion, and what has no room drains.
+rootzone --irrigation-step 1000000000
+expect_line 'No day falls short\.'
+if grep '^[0-9-]\{10\}  ' out | grep -qv ' 1000000000\.00$'; then
+  echo "a watering isn't a whole step"
+  exit 1
+fi
+expect_line '0000-01-01  *1000000000\.00'
+
 # The first quarter is the record, the second is left to the schedule, and the wet half is booked.
 awk 'NR == 1 { print $0 ",irrigation_mm"; next }
   { year = substr($0, 1, 4) + 0; print $0 "," (year < 2500 || year >= 5000 ? "1000000000" : "") }

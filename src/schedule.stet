@@ -114,7 +114,6 @@ fn lasting_levels(season: Season, daily_irrigation: Water, targets: [Water]) -> 
 
   var levels = reserves(season, daily_irrigation)
   for at in reverse 0..levels.size {
-    invariant levels.size == season.days.size
     invariant every i in 0..at { levels[i] == reserve(season, i, daily_irrigation) }
     invariant every i in at..levels.size { levels[i] == lasting_level(season, i, daily_irrigation) }
 

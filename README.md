@@ -100,6 +100,7 @@ Next time, write in what you applied, bring the weather up to date and move `--t
 | `--deep-moisture` | How full the soil below the roots is |
 | `--allowable-depletion` | The share that can be spent before the crop suffers |
 | `--max-irrigation` | The most millimeters that the equipment can put into the soil in a day. Use 0 for a rain-fed field |
+| `--irrigation-step` | Optional. The equipment can only be set to whole multiples of this many millimeters, or of 0.01 if it's left out. It can't be 0 |
 | `--today` | Optional. The first day that can still be planned. It has to be one of the weather's dates, and the weather has to have `irrigation_mm`. Without it, today is the weather's first day |
 | `--end-moisture` | Optional. How full the root zone should be when the last day ends, or 0 if it's left out. It never lowers the usual limit |
 
@@ -107,7 +108,7 @@ The four shares are whole percentages of capacity, so write 50 and not 0.5. Wate
 
 The two files are CSV, like those in sample/. Columns can be in any order, and others are ignored.
 - **Roots** has `date` and `root_depth_mm`, in whole millimeters. Dates advance and depths never shrink. Roots grow evenly between the dates, and stop after the last. The first date can't be later than the weather's.
-- **Weather** has `date`, `rain_mm` and `use_mm`, the crop's use. It has one row for every day of the season, in order. It may also have `irrigation_mm`, where a filled cell is exactly what that day gets, even if it drains:
+- **Weather** has `date`, `rain_mm` and `use_mm`, the crop's use. It has one row for every day of the season, in order. It may also have `irrigation_mm`, where a filled cell is exactly what that day gets, even if it drains or isn't whole steps:
 
 | `irrigation_mm` | Before today: the record | From today on |
 |-|-|-|
@@ -127,7 +128,17 @@ A day **falls short** if it ends with more than the allowable depletion, or if t
 
 Watering waits until another day's delay would cause a shortfall, or worsen one, on that day or later, or would leave the last day further below the end moisture. It then refills the root zone as far as the equipment can, leaving out what later rain, bookings, newly reached soil or the end of the season would make useless. **The weather is trusted to its last day,** and only the end moisture is kept for afterward, so run it again when the forecast changes.
 
-Root depth rounds down to a millimeter, and capacity and its shares to 0.01 mm. Nothing else is rounded.
+Root depth rounds down to a millimeter, and capacity and its shares to 0.01 mm. Nothing else is rounded, apart from waterings in steps.
+
+## Watering in steps
+With `--irrigation-step`, each watering that the schedule chooses is a whole number of steps, and the days after it follow from what's really applied. The most in a day is the whole steps that fit in `--max-irrigation`, so a limit of 12 with a step of 5 is planned as 10.
+
+A refill that falls between two steps goes to one of them:
+- **Down,** if it's limited by the room in the root zone, that day or after later rain or bookings. The step above would partly drain, and that can cost a whole step later.
+- **Up,** if it only has to last until the root zone is next full, or until the season ends. The step below wouldn't last, and would split one watering in two.
+- **Up too,** if the step below would leave a day shorter, or the end moisture further off, or would need another watering by the day that the exact refill would have left the root zone full. Part of the step may then drain.
+
+At 25 mm a day, the first sample asks for 16.99, 19.39 and 9.52 mm. With `--irrigation-step 5`, that becomes 15.00, 20.00 and 15.00.
 
 ## What's proved
 **From your figures to each day:**
@@ -137,16 +148,19 @@ Root depth rounds down to a millimeter, and capacity and its shares to 0.01 mm. 
 - The books only take from the soil what it had. By any day, newly reached soil has brought the deep soil's moisture for the layer that the roots have grown through, to within 0.02 mm in all. With the opening store, that's never more than the root zone can hold.
 - Once both files' rows are accepted, a season is refused if it has no weather, no root depth for its first day, a `--today` that isn't one of its dates or a booking above the equipment's limit, and for no other reason.
 
-**The schedule,** whatever the days are like. "Other schedules" are those for the same equipment that keep your record and bookings.
+**The schedule,** whatever the days are like. "Other schedules" are those for the same equipment, in the same steps, that keep your record and bookings.
 - Rain, irrigation, use, drainage and newly reached soil explain every change in storage exactly, for each day and in the season's totals.
 - Each day ends between empty and full. Only a full root zone drains, and the crop only goes without when it's empty.
 - A day's shortfall is exactly the extra water that would have saved it.
 - Your record and bookings are applied exactly, and nothing is added to them or scheduled before today.
-- No day from today on gets more than the equipment can apply, and nothing drains on a day that the schedule chose to water.
+- No day from today on gets more than the equipment can apply.
+- Every watering that the schedule chooses is a whole number of your steps, and is less than a step from the exact refill. Less than a step drains on that day, which is nothing at a step of 0.01.
+- With a step of 0.01, every day gets what the rule without steps gives it.
 - No other schedule leaves any day less short, or misses the end moisture by less. So a day only falls short if none of them could have saved it.
 - No other schedule that does as well, on every day and at the end, uses less water.
 - No watering that the schedule chose could have waited. Keep the schedule up to it and skip it, and that day or a later one is shorter, or the end moisture is missed by more, whatever you do afterward.
-- After choosing a watering that's below the equipment's limit, it chooses no other until the root zone has been full.
+- After choosing a watering that the equipment could have made a step larger, it chooses no other until the root zone has been less than a step from full.
+- If some other amount on the day of a chosen watering could see out the season, doing as well with no later watering but your bookings, then the schedule chooses no later one either.
 - If you follow the plan, record it up to a later `--today` and change nothing else, every day's figures stay the same.
 
 **The output,** for a run that has valid options and finishes:
@@ -160,8 +174,8 @@ No index, sum or range check in the program's own code can fail.
 
 ## What's only tested
 The proofs begin at the decoded options and rows, and end at the cells of each table. These lie outside them:
-- Reading the command line and the files, splitting the files into rows and values, and wording a refusal. So it's only tested that a good file is accepted, that spaces change nothing, that stray quotes can't hide a row, and that `--today` is refused without the `irrigation_mm` column.
+- Reading the command line and the files, splitting the files into rows and values, and wording a refusal. So it's only tested that a good file is accepted, that spaces change nothing, that stray quotes can't hide a row, that the step is 0.01 if it's left out, that a step of 0 is refused by name, and that `--today` is refused without the `irrigation_mm` column.
 - Wording the headline and its line on the end moisture, laying out the tables, putting each total under its own label, and writing the ledger as CSV, with each figure in its own column.
 - That the libraries for those jobs never crash, and that there's enough memory. The program stops if the CSV library can't write a row, which is checked at run time.
 
-The whole report and ledger are compared with a plain model on generated seasons, with and without a record, bookings and an end moisture. The model finds each watering by trying amounts, and generated plans are also followed, recorded and rerun. The seasons have root dates from a day to three weeks apart, may begin after the first root date, and cross months, years and leap days. Small seasons are compared with every possible schedule. Generated files try notes, quotes, spaces and missing columns. The largest season, of 10,000 years, is run through the built program, also as a replan.
+The whole report and ledger are compared with a plain model on generated seasons, with and without a record, bookings, an end moisture and a step. The model finds each watering by trying amounts, and generated plans are also followed, recorded and rerun. The seasons have root dates from a day to three weeks apart, may begin after the first root date, and cross months, years and leap days. Small seasons are compared with every possible schedule. Generated files try notes, quotes, spaces and missing columns. The largest season, of 10,000 years, is run through the built program, also as a replan and with the largest step.

@@ -135,7 +135,7 @@ With `--irrigation-step`, each watering that the schedule chooses is a whole num
 
 A refill that falls between two steps goes to one of them:
 - **Down,** if it's limited by the room in the root zone, that day or after later rain or bookings. The step above would partly drain, and that can cost a whole step later.
-- **Up,** if it only has to last until the root zone is next full, or until the season ends. The step below wouldn't last, and would split one watering in two.
+- **Up,** if it's just enough to see out the season, or to keep the crop within the limit until more water arrives. The step below wouldn't last, and would split one watering in two.
 - **Up too,** if the step below would leave a day shorter, or the end moisture further off, or would need another watering by the day that the exact refill would have left the root zone full. Part of the step may then drain.
 
 At 25 mm a day, the first sample asks for 16.99, 19.39 and 9.52 mm. With `--irrigation-step 5`, that becomes 15.00, 20.00 and 15.00.

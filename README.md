@@ -142,40 +142,42 @@ At 25 mm a day, the first sample asks for 16.99, 19.39 and 9.52 mm. With `--irri
 
 ## What's proved
 **From your figures to each day:**
-- Each option is used as the figure that it names. If a file is accepted, it was read to its end, and each row that the CSV library found in it is kept, in order, with the values that were decoded.
+- Once an option has been read, it's used as the figure that it names. Once a row has been read, it's kept, in order and with its values, or the file is refused. Reading them is only tested.
 - Root depth is known from the first root date on. It meets each given depth, lies on the straight line between them, stays at the last, and never shrinks.
 - The opening store, the end moisture, and each day's capacity, limit and newly reached soil, follow from that depth and the soil figures, rounded as above. Each day has the rain, use and irrigation that were given for it, and an empty cell before today is no irrigation.
-- The books only take from the soil what it had. By any day, newly reached soil has brought the deep soil's moisture for the layer that the roots have grown through, to within 0.02 mm in all. With the opening store, that's never more than the root zone can hold.
-- Once both files' rows are accepted, a season is refused if it has no weather, no root depth for its first day, a `--today` that isn't one of its dates or a booking above the equipment's limit, and for no other reason.
+- Growing roots find only the water that the deep soil had, to within 0.02 mm over the whole season. That water and the opening store never add up to more than the root zone can hold.
+- A season is refused if it has no weather, no root depth for its first day, a `--today` that isn't one of its dates or a booking above `--max-irrigation`. It's only tested that every other season is accepted.
 
-**The schedule,** whatever the days are like. "Other schedules" are those for the same equipment, in the same steps, that keep your record and bookings.
+**The schedule,** for any weather that you give it, if that weather comes true. "Other schedules" are those for the same equipment, in the same steps, that keep your record and bookings.
 - Rain, irrigation, use, drainage and newly reached soil explain every change in storage exactly, for each day and in the season's totals.
 - Each day ends between empty and full. Only a full root zone drains, and the crop only goes without when it's empty.
 - A day's shortfall is exactly the extra water that would have saved it.
 - Your record and bookings are applied exactly, and nothing is added to them or scheduled before today.
-- No day from today on gets more than the equipment can apply.
-- Every watering that the schedule chooses is a whole number of your steps, and is less than a step from the exact refill. Less than a step drains on that day, which is nothing at a step of 0.01.
-- With a step of 0.01, every day gets what the rule without steps gives it.
+- No day from today on gets more than `--max-irrigation`.
+- Every watering that the schedule chooses is a whole number of your steps, and is less than a step from the unrounded refill. Less than a step drains on that day.
+- With a step of 0.01, no watering is rounded, and nothing drains on a day that the schedule chose to water.
 - No other schedule leaves any day less short, or misses the end moisture by less. So a day only falls short if none of them could have saved it.
 - No other schedule that does as well, on every day and at the end, uses less water.
-- No watering that the schedule chose could have waited. Keep the schedule up to it and skip it, and that day or a later one is shorter, or the end moisture is missed by more, whatever you do afterward.
-- After choosing a watering that the equipment could have made a step larger, it chooses no other until the root zone has been less than a step from full.
-- If some other amount on the day of a chosen watering could see out the season, doing as well with no later watering but your bookings, then the schedule chooses no later one either.
+- No watering that the schedule chose could have waited. If you skip it, that day or a later one is shorter, or the end moisture is missed by more, whatever you do afterward.
+- Waterings aren't cut short and topped up later. Unless a watering is the most that the equipment can be set to, the schedule chooses no other until the root zone has been less than a step from full.
+- The last watering isn't split in two. If one watering that day, with your bookings, could do as well for the rest of the season, the schedule chooses no later one.
 - If you follow the plan, record it up to a later `--today` and change nothing else, every day's figures stay the same.
 
-**The output,** for a run that has valid options and finishes:
+**The output,** for a run that has valid options and finishes. These rules cover the figures, and turning them into text is only tested.
 - What's printed is the report on that schedule, or its ledger with `--daily`, and nothing else.
-- The report's tables are given every day that falls short and no other, and every watering, in order and with their amounts, split at today. The headline is given the counts of both from today on, and how far the last day ends below the end moisture.
-- The ledger's writer is given a row for each day, in order, with that day's date, irrigation and shortfall.
-- The water balance's lines add up by their signs, and so do the figures for each row of the ledger.
+- The report lists every watering, and every day that falls short and no other. They're in order, with their amounts, and split at today.
+- The figures for the headline are the numbers of waterings and short days from today on, and how far the last day ends below the end moisture.
+- The ledger has a row for each day, in order, with that day's date, irrigation and shortfall.
+- The water balance's lines add up by their signs, and so do the flows in each row of the ledger.
 - The exit code is 1 if any day from today on falls short and 0 if none does, unless the output couldn't be written. If a file is refused, it's 2 and nothing goes to standard output.
 
 No index, sum or range check in the program's own code can fail.
 
 ## What's only tested
-The proofs begin at the decoded options and rows, and end at the cells of each table. These lie outside them:
-- Reading the command line and the files, splitting the files into rows and values, and wording a refusal. So it's only tested that a good file is accepted, that spaces change nothing, that stray quotes can't hide a row, that the step is 0.01 if it's left out, that a step of 0 is refused by name, and that `--today` is refused without the `irrigation_mm` column.
-- Wording the headline and its line on the end moisture, laying out the tables, putting each total under its own label, and writing the ledger as CSV, with each figure in its own column.
-- That the libraries for those jobs never crash, and that there's enough memory. The program stops if the CSV library can't write a row, which is checked at run time.
+- **Reading the files:** that a good file is accepted and read to its end, that each value comes from its own column, that spaces change nothing, and that stray quotes can't hide a row.
+- **Reading the options:** that each is taken for the right one, that the step is 0.01 if it's left out, that a step of 0 is refused, and that `--today` is refused without the `irrigation_mm` column.
+- **Writing the text:** the headline's dates and sentences, the wording of refusals, the layout of the tables, and the ledger's CSV.
+- **The other printed figures:** that each line of the water balance, and each of the ledger's other columns, shows the figure that it names. That includes capacity, depletion and allowable depletion.
+- **Crashes outside the program's own code:** that its libraries never crash, and that there's enough memory. The program stops if the CSV library can't write a row, which is checked at run time.
 
 The whole report and ledger are compared with a plain model on generated seasons, with and without a record, bookings, an end moisture and a step. The model finds each watering by trying amounts, and generated plans are also followed, recorded and rerun. The seasons have root dates from a day to three weeks apart, may begin after the first root date, and cross months, years and leap days. Small seasons are compared with every possible schedule. Generated files try notes, quotes, spaces and missing columns. The largest season, of 10,000 years, is run through the built program, also as a replan and with the largest step.

@@ -404,6 +404,36 @@ test "--today needs the irrigation column, even on the first day" with scenarios
   })
 }
 
+const no_today =
+  "weather.csv: the irrigation_mm column needs --today (to plan the whole season, give the"
+    + " weather's first day), on line 1"
+
+test "a record isn't taken for bookings when --today is forgotten" with scenarios {
+  days: List<Str> = ["0.00,8.00,", "0.00,8.00,", "0.00,8.00,5.00", "0.00,8.00,"]
+  with_tool(() => {
+    replan = run_june(days, "--max-irrigation 10.00 --today 2027-06-04")
+    expect replan.exit_code == 1 and replan.stdout.contains("\n2027-06-04       7.00\n")
+    expect run_june(days, "--max-irrigation 10.00") == refusal(no_today)
+  })
+}
+
+test "the irrigation column needs --today, even if all of its cells are empty" with scenarios {
+  with_tool(() => {
+    expect run_june(["0,8,", "0,8,"], "--max-irrigation 10.00 {each("", "--daily")}")
+      == refusal(no_today)
+  })
+}
+
+test "a misspelled irrigation column is ignored, and needs no --today" with scenarios {
+  column = each("irigation_mm", "Irrigation_mm", "irrigation mm", "irrigation")
+  with_tool(() => {
+    write_file("weather.csv", "date,rain_mm,use_mm\n2027-06-01,0,8\n2027-06-02,0,8\n")
+    plain = run_command(arguments())
+    write_file("weather.csv", "date,rain_mm,use_mm,{column}\n2027-06-01,0,8,0\n2027-06-02,0,8,3\n")
+    expect plain.exit_code == 0 and run_command(arguments()) == plain
+  })
+}
+
 // Runs a tank of 40 mm that starts full and may lose 20. Each day is its cells after the date, from
 // 1 June, and `later_roots` has any more rows of root depths.
 fn run_steps(days: [Str], options: Str, later_roots: Str = "") -> CommandResult {

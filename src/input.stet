@@ -104,8 +104,8 @@ pub fn parse_roots(text: Str) -> Roots {
   parsed
 }
 
-// The irrigation column may be left out, unless `needs_record`.
-pub fn parse_weather(text: Str, needs_record: Bool = false) -> Weather {
+// `has_today` is whether the grower has said which day is today.
+pub fn parse_weather(text: Str, has_today: Bool = false) -> Weather {
   // Each row is decoded, and becomes one reading, in order.
   claim if succeeds { has_read_all(result.readings.size) }
   claim if succeeds {
@@ -120,9 +120,15 @@ pub fn parse_weather(text: Str, needs_record: Bool = false) -> Weather {
       and reading.irrigation == row.irrigation_mm
   }
 
+  // The file can't show whether its irrigation is a record or bookings, so no day is read from a
+  // file with that column unless today is known.
+  claim before csv.Reader.decode<WeatherRow>(reader, _) {
+    has_today or not reader.names.has("irrigation_mm")
+  }
+
   tidied = tidy(text)
   required =
-    csv.column_names<WeatherRow>().filter(column => needs_record or column != irrigation_column)
+    csv.column_names<WeatherRow>().filter(column => has_today or column != irrigation_column)
   options = csv.RecordOptions { ..trimmed, allow_missing: [irrigation_column] }
   var parsed = Weather(), reader = read_header(tidied, required)
   while next_row(edit reader) {

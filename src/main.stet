@@ -117,7 +117,7 @@ fn load_season(options: Options) -> Season {
   }
 
   weather_text = read_text(options.weather)
-  weather = input.parse_weather(weather_text, needs_record: today is not none) catch e {
+  weather = input.parse_weather(weather_text, has_today: today is not none) catch e {
     fail BadInput { source: options.weather.text(), reason: "{e}" }
   }
 

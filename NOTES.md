@@ -14,6 +14,7 @@ None.
 8. If I follow the plan, record it, and rerun with a later `--today` and nothing else changed, every day's figures stay the same.
 9. Every watering that the schedule chooses is a whole number of my steps. So those are the only amounts that my equipment can run, in rules 4 and 7. My record and bookings needn't be whole steps.
 10. Without `--irrigation-step`, or with a step of 0.01, every schedule is as it was before there were steps.
+11. Weather with an `irrigation_mm` column is never planned unless I say which day is today.
 
 ## Other rules
 - The equipment is two figures: the most that it can put into the soil in a day, and its step. The smallest run is one step, and nothing is lost on the way.

@@ -101,7 +101,7 @@ Next time, write in what you applied, bring the weather up to date and move `--t
 | `--allowable-depletion` | The share that can be spent before the crop suffers |
 | `--max-irrigation` | The most millimeters that the equipment can put into the soil in a day. Use 0 for a rain-fed field |
 | `--irrigation-step` | Optional. The equipment can only be set to whole multiples of this many millimeters, or of 0.01 if it's left out. It can't be 0 |
-| `--today` | Optional. The first day that can still be planned. It has to be one of the weather's dates, and the weather has to have `irrigation_mm`. Without it, today is the weather's first day |
+| `--today` | The first day that can still be planned, which has to be one of the weather's dates. Give it if the weather has `irrigation_mm`, and not otherwise. Without the two, the whole season is planned |
 | `--end-moisture` | Optional. How full the root zone should be when the last day ends, or 0 if it's left out. It never lowers the usual limit |
 
 The four shares are whole percentages of capacity, so write 50 and not 0.5. Water is in millimeters, with at most two decimals. No figure can be negative or above a billion.
@@ -116,7 +116,9 @@ The two files are CSV, like those in sample/. Columns can be in any order, and o
 | 0 | None was applied | A day off |
 | An amount | What was applied, which may exceed `--max-irrigation` | A booking, which is refused if it exceeds `--max-irrigation` |
 
-**Check the spelling of `irrigation_mm`.** Without `--today`, a misspelled one is ignored like any other column, so its bookings and days off are lost without a word. Giving `--today`, even as the first day, catches it.
+**`--today` and `irrigation_mm` go together.** The file can't show whether it holds a record or bookings, so each is refused without the other, even if every cell of the column is empty. To plan the whole season around bookings, give the weather's first day.
+
+A misspelled `irrigation_mm` is ignored like any other column, and `--today` is then refused. If you leave out `--today` as well, your record and bookings are lost without a word.
 
 ## How a day goes
 1. The roots grow, and the water in the soil that they reach joins the store.
@@ -143,6 +145,7 @@ At 25 mm a day, the first sample asks for 16.99, 19.39 and 9.52 mm. With `--irri
 ## What's proved
 **From your figures to each day:**
 - Once an option has been read, it's used as the figure that it names. Once a row has been read, it's kept, in order and with its values, or the file is refused. Reading them is only tested.
+- Without `--today`, no day is read from weather whose header has `irrigation_mm`, so none is planned. Reading the header is only tested.
 - Root depth is known from the first root date on. It meets each given depth, lies on the straight line between them, stays at the last, and never shrinks.
 - The opening store, the end moisture, and each day's capacity, limit and newly reached soil, follow from that depth and the soil figures, rounded as above. Each day has the rain, use and irrigation that were given for it, and an empty cell before today is no irrigation.
 - Growing roots find only the water that the deep soil had, to within 0.02 mm over the whole season. That water and the opening store never add up to more than the root zone can hold.

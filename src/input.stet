@@ -104,7 +104,7 @@ pub fn parse_roots(text: Str) -> Roots {
   parsed
 }
 
-// `has_today` is whether the grower has said which day is today.
+// The irrigation column and `has_today` go together, and each is refused without the other.
 pub fn parse_weather(text: Str, has_today: Bool = false) -> Weather {
   // Each row is decoded, and becomes one reading, in order.
   claim if succeeds { has_read_all(result.readings.size) }
@@ -131,6 +131,12 @@ pub fn parse_weather(text: Str, has_today: Bool = false) -> Weather {
     csv.column_names<WeatherRow>().filter(column => has_today or column != irrigation_column)
   options = csv.RecordOptions { ..trimmed, allow_missing: [irrigation_column] }
   var parsed = Weather(), reader = read_header(tidied, required)
+  if not has_today and reader.names.has(irrigation_column) {
+    reason = "the {irrigation_column} column needs --today"
+      + " (to plan the whole season, give the weather's first day)"
+    fail BadRow { line: reader.line, reason }
+  }
+
   while next_row(edit reader) {
     row = reader.decode<WeatherRow>(options)
     reading = Reading {

@@ -1,5 +1,5 @@
-fn weather_error(rows: Str, header: Str = "date,rain_mm,use_mm") -> Text {
-  _ = parse_weather("{header}\n{rows}") catch e { return "{e}" }
+fn weather_error(rows: Str, header: Str = "date,rain_mm,use_mm", has_today: Bool = false) -> Text {
+  _ = parse_weather("{header}\n{rows}", has_today) catch e { return "{e}" }
   "accepted"
 }
 
@@ -34,11 +34,19 @@ test "irrigation is written like rain, except that a cell may be empty" {
   header = "date,rain_mm,use_mm,irrigation_mm"
   empty = each("", " ", "\"\"", "\" \"")
   text = "{header}\n2027-05-01,0,2, 1.5\n2027-05-02,0,2,{empty}\n2027-05-03,0,2,0"
-  expect parse_weather(text).readings.map(day => day.irrigation) == [1.5, none, 0]
-  expect weather_error("2027-05-01,0,2,-1", header)
+  expect parse_weather(text, has_today: true).readings.map(day => day.irrigation) == [1.5, none, 0]
+  expect weather_error("2027-05-01,0,2,-1", header, has_today: true)
     == "irrigation_mm: must be 0 to 1000000000, on line 2"
-  expect weather_error("2027-05-01,0,2,{each("2.345", "none", "null", "-")}", header)
+  malformed = each("2.345", "none", "null", "-")
+  expect weather_error("2027-05-01,0,2,{malformed}", header, has_today: true)
     == "irrigation_mm: must be a number with at most 2 decimal places, on line 2"
+}
+
+test "the irrigation column needs today, even with spaces or quotes around its name" {
+  column = each("irrigation_mm", " irrigation_mm\t", "\" irrigation_mm \"")
+  header = "{column},date,rain_mm,use_mm"
+  expect weather_error("5,2027-05-01,0,2", header, has_today: true) == "accepted"
+  expect weather_error("5,2027-05-01,0,2", header).contains("needs --today")
 }
 
 test "a malformed row is refused" {

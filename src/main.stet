@@ -18,14 +18,14 @@ import ./water { Water }
 // Says when to irrigate and how much, and names the days that fall short even so.
 data Options {
   roots: cli.File,  // a CSV file with the columns date and root_depth_mm
-  weather: cli.File,  // a CSV file with the columns date, rain_mm, use_mm and maybe irrigation_mm
+  weather: cli.File,  // a CSV file with date, rain_mm, use_mm and, with --today, irrigation_mm
   soil_holds: MillimetersPerMeter,  // mm of usable water that a meter of soil can hold
   start_moisture: Percent,  // how full the root zone is when the first day begins
   deep_moisture: Percent,  // how full the soil below the roots is
   allowable_depletion: Percent,  // the share of capacity that can be spent before the crop suffers
   max_irrigation: Water,  // the most that the equipment can apply in a day
   irrigation_step: Step = 0.01,  // the equipment can only be set to whole multiples of this
-  today: Text?,  // the first day that can still be planned, if not the weather's first
+  today: Text?,  // the first day left to plan (needed with irrigation_mm, and refused without it)
   end_moisture: Percent = 0,  // how full the root zone should be when the last day ends
   daily: Bool,  // print each day's water balance as CSV, in place of the report
 }

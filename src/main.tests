@@ -30,6 +30,10 @@ fn refusal(message: Str) -> CommandResult {
   CommandResult { exit_code: 2, stderr: "rootzone: {message}\n" }
 }
 
+const no_today =
+  "weather.csv: the irrigation_mm column needs --today (to plan the whole season, give the"
+    + " weather's first day), on line 1"
+
 // By hand: the tank starts with 16 mm and holds 20, 25 and then 30. Left alone, it ends the first
 // days with 12, 10 and 1, against limits of 10, 12.5 and 15.
 test "says when to irrigate and how much" with scenarios {
@@ -199,15 +203,17 @@ test "waters ahead of days off" with scenarios {
     = Stored at the end    10.00
 
     """
+  days: List<Str> = ["0,4,", "0,4,", "0,4,0.00", "0,4,0.00", "0,4,"]
+  options = "--max-irrigation 5.00"
   with_tool(() => {
-    expect run_june(["0,4,", "0,4,", "0,4,0.00", "0,4,0.00", "0,4,"], "--max-irrigation 5.00")
-      == CommandResult { stdout }
+    expect run_june(days, "{options} --today 2027-06-01") == CommandResult { stdout }
+    expect run_june(days, options) == refusal(no_today)
   })
 }
 
 test "a booking can't be more than the equipment can apply" with scenarios {
   with_tool(() => {
-    expect run_june(["0,4,5", "0,4,", "0,4,5.01"], "--max-irrigation 5")
+    expect run_june(["0,4,5", "0,4,", "0,4,5.01"], "--max-irrigation 5 --today 2027-06-01")
       == refusal("weather.csv: the 5.01 mm booked for 2027-06-03 is more than --max-irrigation")
   })
 }
@@ -232,8 +238,10 @@ test "counts on a booking to reach the end moisture" with scenarios {
 
     """
   days: List<Str> = ["0,4,", "0,4,", "0,4,", "0,4,6.00", "0,4,"]
+  options = "--max-irrigation 12.00 --end-moisture 70"
   with_tool(() => {
-    expect run_june(days, "--max-irrigation 12.00 --end-moisture 70") == CommandResult { stdout }
+    expect run_june(days, "{options} --today 2027-06-01") == CommandResult { stdout }
+    expect run_june(days, options) == refusal(no_today)
   })
 }
 
@@ -257,19 +265,22 @@ test "a missed end moisture is reported, but isn't a short day" with scenarios {
     = Stored at the end    12.00
 
     """
+  days: List<Str> = ["0,4,", "0,4,", "0,4,0.00"]
+  options = "--max-irrigation 2.00 --end-moisture 80"
   with_tool(() => {
-    expect run_june(["0,4,", "0,4,", "0,4,0.00"], "--max-irrigation 2.00 --end-moisture 80")
-      == CommandResult { stdout }
+    expect run_june(days, "{options} --today 2027-06-01") == CommandResult { stdout }
+    expect run_june(days, options) == refusal(no_today)
   })
 }
 
 test "an end moisture below the usual limit is only missed by what's lacking of it" with scenarios {
+  options = "--max-irrigation 0 --end-moisture 30 --today 2027-06-01"
   with_tool(() => {
-    expect run_june(["0,16,"], "--max-irrigation 0 --end-moisture 30").stdout.lines()[2]
+    expect run_june(["0,16,"], options).stdout.lines()[2]
       == "The last day ends 2.00 mm below the end moisture."
-    expect run_june(["0,25,"], "--max-irrigation 0 --end-moisture 30").stdout.lines()[2]
+    expect run_june(["0,25,"], options).stdout.lines()[2]
       == "The last day ends 6.00 mm below the end moisture."
-    expect run_june(["0,14,"], "--max-irrigation 0 --end-moisture 30").stdout.lines()[2] == ""
+    expect run_june(["0,14,"], options).stdout.lines()[2] == ""
   })
 }
 
@@ -403,10 +414,6 @@ test "--today needs the irrigation column, even on the first day" with scenarios
     )
   })
 }
-
-const no_today =
-  "weather.csv: the irrigation_mm column needs --today (to plan the whole season, give the"
-    + " weather's first day), on line 1"
 
 test "a record isn't taken for bookings when --today is forgotten" with scenarios {
   days: List<Str> = ["0.00,8.00,", "0.00,8.00,", "0.00,8.00,5.00", "0.00,8.00,"]
@@ -594,7 +601,7 @@ test "equipment that only runs one set, with growing roots" with scenarios {
 
 test "a booking may be above the most whole steps, up to --max-irrigation" with scenarios {
   with_tool(() => {
-    outcome = run_steps(["0,4,12"], "--max-irrigation 12 --irrigation-step 5")
+    outcome = run_steps(["0,4,12"], "--max-irrigation 12 --irrigation-step 5 --today 2027-06-01")
     expect outcome.exit_code == 0 and outcome.stdout.contains("\n2027-06-01   12.00\n")
   })
 }
@@ -659,14 +666,10 @@ fn Run.settings(self) -> List<Int> {
 fn Run.top(self) -> Int { @limit - @limit % (@step else 1) }
 
 // The sample's irrigation is the record before today, and after that is cut to what can be booked.
-fn replan_of(sample: Sample, limit: Int, today: Int?) -> Run {
+fn replan_of(sample: Sample, limit: Int, today: Int) -> Run {
   var cells = List<Int?>()
   for i, day in sample.days {
-    cells.push(day.irrigation.map(amount => if i < (today else 0) {
-      amount
-    } else {
-      min(amount, limit)
-    }))
+    cells.push(day.irrigation.map(amount => if i < today { amount } else { min(amount, limit) }))
   }
 
   Run { limit, cells, today }
@@ -914,8 +917,11 @@ type Position = Int where 0 <= it < 45
 
 test "so does following a replan" (soil: Soil, sample: Sample, limit: Hundredths, today: Position?)
     with scenarios {
-  run = replan_of(sample, limit, today.map(day => day % sample.days.size))
-  with_tool(() => compare_with_model(soil, sample, run))
+  run = replan_of(sample, limit, (today else 0) % sample.days.size)
+  with_tool(() => {
+    compare_with_model(soil, sample, run)
+    expect run_command(prepare(soil, sample, Run { ..run, today: none })) == refusal(no_today)
+  })
 }
 
 type StepSize = Int where 1 <= it <= 1500
@@ -944,7 +950,7 @@ test "so does following a schedule in whole steps" (
 test "a step of 0.01 is the same as none" (soil: Soil, sample: Sample, limit: Hundredths)
     with scenarios {
   with_tool(() => {
-    line = "{prepare(soil, sample, replan_of(sample, limit, none))} --daily"
+    line = "{prepare(soil, sample, replan_of(sample, limit, 0))} --daily"
     expect run_command("{line} --irrigation-step 0.01") == run_command(line)
   })
 }

@@ -122,6 +122,11 @@ test "two ditto marks don't swallow a root depth" {
     == "a quote isn't closed before the next row, on line 3"
 }
 
+test "two ditto marks don't swallow a day that follows a lone carriage return" {
+  rows = "2027-05-01,0,2,\",\r2027-05-02,0,80,\","
+  expect weather_error(rows, header: "date,rain_mm,use_mm,note,") != "accepted"
+}
+
 // What may be written in a column that the program ignores, or as its name.
 table Note  | cell: Str                         | is_well_quoted: Bool {
   plain     | "hot"                             | true

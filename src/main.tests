@@ -124,6 +124,67 @@ test "a bad file is named, and no schedule is printed" with scenarios {
   })
 }
 
+fn stray_quote(file: Str, line: Int) -> CommandResult {
+  refusal(
+    "{file}: a quoted cell can't hold both a comma and a line break (remove any stray quote or"
+      + " ditto mark, or put the note on one line), on line {line}"
+  )
+}
+
+test "ditto marks and a malformed date don't hide a root depth" with scenarios {
+  roots = "date,root_depth_mm,note\n2027-05-01,100,\"\n2027-6-5,200,\"\n2027-06-20,1200,\n"
+  with_tool(() => {
+    write_file("roots.csv", roots)
+    expect run_command(arguments()) == stray_quote("roots.csv", line: 2)
+  })
+}
+
+test "nor do they hide the weather's first day or its last" with scenarios {
+  (weather, line) = each(
+    ("date,rain_mm,use_mm,\"\n2027-6-1,0,8,\"\n2027-06-02,0,8,\n2027-06-03,0,8,\n", 1),
+    ("date,rain_mm,use_mm,note\n2027-06-01,0,8,hot\n2027-06-02,0,8,\"\n3 June,0,8,\"\n", 3),
+  )
+
+  with_tool(() => {
+    write_file("weather.csv", weather)
+    expect run_command(arguments()) == stray_quote("weather.csv", line)
+  })
+}
+
+test "one note may have a comma, and another a second line" with scenarios {
+  stdout = """
+    2027-06-01 to 2027-06-02: irrigate on 1 day.
+    No day falls short.
+
+    Irrigate on    mm
+    2027-06-02   6.00
+
+    Water balance             mm
+      Stored at the start  20.00
+    + Rain                  0.00
+    + Irrigation            6.00
+    + Newly reached soil    0.00
+    - Crop use             16.00
+    - Drainage              0.00
+    = Stored at the end    10.00
+
+    """
+  weather = """
+    date,rain_mm,use_mm,note
+    2027-06-01,0,8,"hot, dry"
+    2027-06-02,0,8,"sprayed
+    2027-06-01 at noon"
+    """
+  line = "roots.csv weather.csv --soil-holds 100 --start-moisture 100 --deep-moisture 100"
+    + " --allowable-depletion 50 --max-irrigation 10.00"
+
+  with_tool(() => {
+    write_file("roots.csv", "date,root_depth_mm\n2027-06-01,200\n")
+    write_file("weather.csv", weather)
+    expect run_command(line) == CommandResult { stdout }
+  })
+}
+
 test "a figure that's missing or out of range is refused" with scenarios {
   (line, option) = each(
     (arguments(allowable_depletion: "0.5"), "--allowable-depletion"),

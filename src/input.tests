@@ -198,6 +198,42 @@ test "every row is read, unless the file is refused for a stray quote" (sheet: S
   }
 }
 
+// What else may be wrong with the second row of a file.
+table Damage     | cells: Str {
+  undamaged      | "2027-05-02,2,2,2"
+  short_date     | "2027-5-2,2,2,2"
+  date_in_words  | "2 May,2,2,2"
+  no_date        | ",2,2,2"
+  no_figures     | "2027-05-02,,,"
+  too_few_cells  | "2"
+  too_many_cells | "Sunday,2 May,2,2,2"
+  all_empty      | ",,,"
+}
+
+test "stray quotes never hide a row, whatever else is wrong with it" {
+  var lines: List<Str> = ["date,root_depth_mm,rain_mm,use_mm", "2027-05-01,1,1,1"]
+  lines.push(each(Damage.all).cells)
+  if each(true, false) { lines.push("2027-05-03,3,3,3") }
+
+  opens = each(0..lines.size - 1)
+  closes = each(opens + 1..lines.size)
+  (opening, closing) = each(("\"", "\""), ("\"hot", "hail 1\""))
+  (note_place, has_spare_column) = (each(0, 1, 4), each(true, false))
+  line_break = each("\n", "\r\n", "\r")
+  var text = ""
+  for i, line in lines {
+    var cells = line.split(',').map(cell => "{cell}")
+    note = if i == opens { opening } else if i == closes { closing } else { "" }
+    cells.insert(min(note_place, cells.size), note)
+    if has_spare_column { cells.push("") }
+    text.add(cells.join(",") + if opens <= i < closes { line_break } else { "\n" })
+  }
+
+  for outcome in [roots_outcome(text), weather_outcome(text)] {
+    if outcome is :accepted(rows) { expect rows.size == lines.size - 1 }
+  }
+}
+
 type BlankLines = Int where 0 <= it <= 3
 
 test "a header that lacks a column is refused on its own line, whatever follows" (

@@ -1,7 +1,7 @@
 # Notes
 
 ## Open questions
-None.
+- **Can a row with no comma in it count as a row?** Rule 12 says that stray quotes never hide a row, but a quoted cell may have several lines if it has no comma. So a last row that's written with semicolons, tabs or spaces can still vanish between ditto marks, as in `2027-06-02,0,8,"` followed by `2027-06-03;0;8;"`. It can't be told from the second line of a note, so the program keeps to the simple rule and takes it for one. Refusing every line break in a cell would close the gap.
 
 ## Rules that must always hold
 1. Water is never invented or lost. Rain, irrigation, use, drainage and newly reached soil explain every change in storage, exactly, for each day and for the season. The soil only brings the water that my figures say it had.
@@ -15,6 +15,7 @@ None.
 9. Every watering that the schedule chooses is a whole number of my steps. So those are the only amounts that my equipment can run, in rules 4 and 7. My record and bookings needn't be whole steps.
 10. Without `--irrigation-step`, or with a step of 0.01, every schedule is as it was before there were steps.
 11. Weather with an `irrigation_mm` column is never planned unless I say which day is today.
+12. Stray quotes never hide a row, whatever else is wrong with that row. Every row is read, or the file is refused.
 
 ## Other rules
 - The equipment is two figures: the most that it can put into the soil in a day, and its step. The smallest run is one step, and nothing is lost on the way.
@@ -31,7 +32,7 @@ None.
 - Crop use doesn't slow under stress. The crop takes the given amount until the tank is empty, and "Crop use" in the report is what it really took.
 - Use that went unmet counts in that day's shortfall, but isn't owed on later days.
 - Files are UTF-8, with commas. Blank lines and spaces around a cell are ignored, and an empty cell is refused, not read as 0, except in `irrigation_mm`. A line of only spaces is blank, but a row of empty cells isn't.
-- A quoted cell may have several lines, unless one looks like a row: it has a comma, and a part that begins with a date. That's refused, since two stray quotes, such as ditto marks, would hide the rows between them.
+- In a quoted cell, a carriage return by itself counts as a line break.
 - Two columns can't have the same name, even if neither is used. Any number may have no name.
 - A root depth of 1.0 is read as 1 mm, though 0.3 and 1.2 are refused.
 - If an option is given twice, the last one counts.

@@ -120,6 +120,8 @@ The two files are CSV, like those in sample/. Columns can be in any order, and o
 
 A misspelled `irrigation_mm` is ignored like any other column, and `--today` is then refused. If you leave out `--today` as well, your record and bookings are lost without a word.
 
+**A quoted cell may hold commas or line breaks, but not both,** in either file and in the header too. Two stray quotes, such as ditto marks, make one cell of the rows between them, and this is how they're caught. It also refuses an honest note of two lines with a comma in it, so put that on one line. Lines with no comma between the quotes are always taken for a note, even if one was meant as a row.
+
 ## How a day goes
 1. The roots grow, and the water in the soil that they reach joins the store.
 2. Rain and irrigation come in.
@@ -177,10 +179,10 @@ At 25 mm a day, the first sample asks for 16.99, 19.39 and 9.52 mm. With `--irri
 No index, sum or range check in the program's own code can fail.
 
 ## What's only tested
-- **Reading the files:** that a good file is accepted and read to its end, that each value comes from its own column, that spaces change nothing, and that stray quotes can't hide a row.
+- **Reading the files:** that a good file is accepted and read to its end, that each value comes from its own column, that spaces change nothing, that a cell with both a comma and a line break is refused, and that stray quotes can't hide a row that's written with commas, whatever else is wrong with it.
 - **Reading the options:** that each is taken for the right one, that the step is 0.01 if it's left out, that a step of 0 is refused, and that `--today` is refused without the `irrigation_mm` column.
 - **Writing the text:** the headline's dates and sentences, the wording of refusals, the layout of the tables, and the ledger's CSV.
 - **The other printed figures:** that each line of the water balance, and each of the ledger's other columns, shows the figure that it names. That includes capacity, depletion and allowable depletion.
 - **Crashes outside the program's own code:** that its libraries never crash, and that there's enough memory. The program stops if the CSV library can't write a row, which is checked at run time.
 
-The whole report and ledger are compared with a plain model on generated seasons, with and without a record, bookings, an end moisture and a step. The model finds each watering by trying amounts, and generated plans are also followed, recorded and rerun. The seasons have root dates from a day to three weeks apart, may begin after the first root date, and cross months, years and leap days. Small seasons are compared with every possible schedule. Generated files try notes, quotes, spaces and missing columns. The largest season, of 10,000 years, is run through the built program, also as a replan and with the largest step.
+The whole report and ledger are compared with a plain model on generated seasons, with and without a record, bookings, an end moisture and a step. The model finds each watering by trying amounts, and generated plans are also followed, recorded and rerun. The seasons have root dates from a day to three weeks apart, may begin after the first root date, and cross months, years and leap days. Small seasons are compared with every possible schedule. Generated files try notes, quotes, damaged rows, spaces and missing columns. The largest season, of 10,000 years, is run through the built program, also as a replan and with the largest step.

@@ -23,12 +23,18 @@ BadRow is Shown {
 
 const trimmed = csv.RecordOptions { trim_cells: true }
 
-// Takes out the spaces around every comma and line, and keeps the line numbers. It does so inside
-// quotes too, which is harmless, since no cell that we use can hold a comma or a second line.
+// Takes out the spaces around every line and cell, and keeps the line numbers. It leaves those
+// beside a comma in quotes, since one may be a carriage return, which `check_quotes` has to see.
 fn tidy(text: Str) -> Text {
-  var tidied = ""
+  var tidied = "", is_in_quotes = false
   for line in text.trim_prefix("\u{feff}").split('\n') {
-    tidied.add(line.split(',').map(cell => cell.trim()).join(","))
+    for i, piece in line.trim().split(',') {
+      if i > 0 { tidied.push(',') }
+      rest = if is_in_quotes { piece } else { piece.trim_start() }
+      if piece.count("\"") % 2 == 1 { is_in_quotes = not is_in_quotes }
+      tidied.add(if is_in_quotes { rest } else { rest.trim_end() })
+    }
+
     tidied.push('\n')
   }
 
@@ -62,19 +68,14 @@ fn next_row(edit reader: csv.Reader) -> Bool {
 }
 
 // Two stray quotes, such as ditto marks, are valid CSV: the rows between them become one cell. If
-// its column is ignored, nothing else would notice that they've gone.
+// its column is ignored, nothing else would notice that they've gone. Such a cell has their commas
+// and line breaks, so no cell may have both.
 fn check_quotes(cells: [Text], line: Int) {
-  if cells.any(cell => cell.has('\n') and cell.lines().any(part => looks_like_row(part))) {
-    fail BadRow { line, reason: "a quote isn't closed before the next row" }
+  if cells.any(cell => cell.has(',') and (cell.has('\n') or cell.has('\r'))) {
+    reason = "a quoted cell can't hold both a comma and a line break"
+      + " (remove any stray quote or ditto mark, or put the note on one line)"
+    fail BadRow { line, reason }
   }
-}
-
-fn looks_like_row(line: Str) -> Bool {
-  line.has(',') and line.split(',').any(cell => starts_with_date(cell))
-}
-
-fn starts_with_date(cell: Str) -> Bool {
-  time.Date.parse(cell.first_bytes("YYYY-MM-DD".size)) is not none
 }
 
 // The reader has come to the end of the file, and found this many rows on the way.

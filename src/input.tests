@@ -82,7 +82,7 @@ test "a line of spaces is blank, and still counts as a line" {
 
 test "spaces around a quoted cell are ignored" {
   text =
-    "date, \"rain_mm\", use_mm, note\n2027-05-01, \"1.5\" , 2, \"hot,\n \ndry\"\n2027-05-02, 0, 3,"
+    "date, \"rain_mm\", use_mm, note\n2027-05-01, \"1.5\" , 2, \"hot\n \ndry\"\n2027-05-02, 0, 3,"
   expect parse_weather(text).readings.map(day => "{day.date} {day.rain} {day.demand}")
     == ["2027-05-01 1.50 2.00", "2027-05-02 0.00 3.00"]
   expect roots_error(" \"2027-05-01\" , \"200\"") == "accepted"
@@ -110,31 +110,52 @@ test "a row of empty cells isn't a blank line" {
     == "date: must be a date, such as 2026-01-02, on line 3"
 }
 
+const comma_and_break =
+  "a quoted cell can't hold both a comma and a line break (remove any stray quote or ditto mark,"
+    + " or put the note on one line)"
+
 test "two ditto marks don't swallow the days between them" {
   rows = "2027-05-01,0,2,hot\n2027-05-02,0,2,\"\n2027-05-03,0,80,\""
-  expect weather_error(rows, header: "date,rain_mm,use_mm,note")
-    == "a quote isn't closed before the next row, on line 3"
+  expect weather_error(rows, header: "date,rain_mm,use_mm,note") == "{comma_and_break}, on line 3"
 }
 
 test "two ditto marks don't swallow a root depth" {
   rows = "sown,2027-05-01,20\n\",2027-05-09,300\n\",2027-07-01,600"
-  expect roots_error(rows, header: "note,date,root_depth_mm")
-    == "a quote isn't closed before the next row, on line 3"
+  expect roots_error(rows, header: "note,date,root_depth_mm") == "{comma_and_break}, on line 3"
 }
 
 test "two ditto marks don't swallow a day that follows a lone carriage return" {
   rows = "2027-05-01,0,2,\",\r2027-05-02,0,80,\","
-  expect weather_error(rows, header: "date,rain_mm,use_mm,note,") != "accepted"
+  expect weather_error(rows, header: "date,rain_mm,use_mm,note,") == "{comma_and_break}, on line 2"
+}
+
+test "a note may hold commas or line breaks, and one with both is refused where its row begins" {
+  header = "date,root_depth_mm,rain_mm,use_mm,note,more"
+  row = "2027-05-01,1,1,1,\"two\nlines\""
+  marks = ["", ",", " , ", "\"\"", "\n", "\r\n", "\r"]
+  note = "\"hot{each(marks)}{each("", "dry")}{each(marks)}windy\""
+  has_both = note.has(',') and (note.has('\n') or note.has('\r'))
+  (text, line) = each(
+    ("\n{header.replace("more", note)}\n{row},", 2),
+    ("{header}\n{row},\n{row.replace("05-01", "05-02")},{note}", 4),
+  )
+
+  for outcome in [roots_outcome(text), weather_outcome(text)] {
+    match outcome {
+      :accepted(_) => expect not has_both
+      :refused(reason) => expect has_both and reason == "{comma_and_break}, on line {line}"
+    }
+  }
 }
 
 // What may be written in a column that the program ignores, or as its name.
-table Note  | cell: Str                         | is_well_quoted: Bool {
+table Note  | cell: Str                         | is_allowed: Bool {
   plain     | "hot"                             | true
   empty     | ""                                | true
   quoted    | "\"hail, 1\"\"\""                 | true
   dated     | "\"sprayed, 2027-04-30\""         | true
-  two_lines | "\"hot, dry,\nand windy, too\""   | true
   diary     | "\"sprayed\n2027-04-30 at noon\"" | true
+  two_lines | "\"hot, dry,\nand windy, too\""   | false
   ditto     | "\""                              | false
   unclosed  | "\"hot"                           | false
   inches    | "hail 1\""                        | false
@@ -183,7 +204,7 @@ fn weather_outcome(text: Str) -> Outcome {
   :accepted(parsed.readings.map(day => "{day.date} {day.rain} {day.demand}"))
 }
 
-test "every row is read, unless the file is refused for a stray quote" (sheet: Sheet) {
+test "every row is read, unless the file is refused for one of its notes" (sheet: Sheet) {
   days = List.filled_by(sheet.notes.size, i => i + 1)
   (outcome, written) = if each(true, false) {
     (roots_outcome(csv_of(sheet.rows(["root_depth_mm"]))), days.map(n => "2027-05-0{n} {n}"))
@@ -194,7 +215,7 @@ test "every row is read, unless the file is refused for a stray quote" (sheet: S
 
   match outcome {
     :accepted(rows) => expect rows == written
-    :refused(_) => expect (sheet.notes + [sheet.title]).any(note => not note.is_well_quoted)
+    :refused(_) => expect (sheet.notes + [sheet.title]).any(note => not note.is_allowed)
   }
 }
 
@@ -217,7 +238,7 @@ test "stray quotes never hide a row, whatever else is wrong with it" {
 
   opens = each(0..lines.size - 1)
   closes = each(opens + 1..lines.size)
-  (opening, closing) = each(("\"", "\""), ("\"hot", "hail 1\""))
+  (opening, closing) = each(("\"", "\""), ("\"hot", "hail 1\""), ("hot", "hail"))
   (note_place, has_spare_column) = (each(0, 1, 4), each(true, false))
   line_break = each("\n", "\r\n", "\r")
   var text = ""

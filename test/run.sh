@@ -38,8 +38,13 @@ if [ -w /dev/full ]; then
   to_full_disk() { "$@" > /dev/full; }
   expect_exit 3 to_full_disk rootzone --max-irrigation 10
   expect_text err 'the output is incomplete'
+  for option in --help -h; do
+    expect_exit 3 to_full_disk "$PROGRAM" "$option"
+    expect_text err 'rootzone: the output is incomplete'
+  done
 fi
 
 expect_exit 0 "$PROGRAM" --help
 expect_text out usage
 expect_text out '--irrigation-step MM'
+expect_text out 'needed with irrigation_mm, and refused without it'

@@ -161,6 +161,10 @@ fn main() -> u8 {
   claim after cli.read<Options>(_, _, _, _, _) returned options { load_season(options) called }
   claim if load_season failed _ { result == 2 and io.printed() == [] }
 
+  // Whatever it prints goes by `with_stdout`, which notices lost output, and that exits with 3.
+  claim Console.print never called and Console.line never called
+  claim if io.with_stdout failed _ { result == 3 }
+
   // What's printed is the report on the plan, and the exit code says whether a day from today on
   // falls short.
   claim every load_season(options) returned season {

@@ -36,7 +36,7 @@ This sample has a hot spell that 5 mm a day can't match. The schedule starts ear
     - Drainage              5.43
     = Stored at the end    30.01
 
-Add `--daily` to get each day's water balance as CSV instead. The exit code is 0 if no day from today on falls short, 1 if any does, 2 for bad input and 3 if the output couldn't be written. If its reader goes away, as after `| head`, it ends quietly with 141.
+Add `--daily` to get each day's water balance as CSV instead. The exit code is 0 if no day from today on falls short, 1 if any does, 2 for bad input and 3 if the output couldn't be written. If its reader goes away, as after `| head`, it ends quietly with 141. `--help` lists the options and exits with 0, or with the same 3 or 141.
 
 ## Replanning in mid-season
 Add an `irrigation_mm` column to the weather, and say which day is today. In sample/replan.csv, 20 mm was applied on 5 July, a fertilizer run of 3 mm is booked for the 9th, and the 10th and 11th are days off:
@@ -176,12 +176,14 @@ At 25 mm a day, the first sample asks for 16.99, 19.39 and 9.52 mm. With `--irri
 - The water balance's lines add up by their signs, and so do the flows in each row of the ledger.
 - The exit code is 1 if any day from today on falls short and 0 if none does, unless the output couldn't be written. If a file is refused, it's 2 and nothing goes to standard output.
 
+If a write to standard output fails, even of the help, the exit code is 3. Help that was written exits with 0. It's only tested that a full disk makes the write fail.
+
 No index, sum or range check in the program's own code can fail.
 
 ## What's only tested
 - **Reading the files:** that a good file is accepted and read to its end, that each value comes from its own column, that spaces change nothing, that a cell with both a comma and a line break is refused, and that stray quotes can't hide a row that's written with commas, whatever else is wrong with it.
 - **Reading the options:** that each is taken for the right one, that the step is 0.01 if it's left out, that a step of 0 is refused, and that `--today` is refused without the `irrigation_mm` column.
-- **Writing the text:** the headline's dates and sentences, the wording of refusals, the layout of the tables, and the ledger's CSV.
+- **Writing the text:** the headline's dates and sentences, the wording of refusals and of the help, the layout of the tables, and the ledger's CSV.
 - **The other printed figures:** that each line of the water balance, and each of the ledger's other columns, shows the figure that it names. That includes capacity, depletion and allowable depletion.
 - **Crashes outside the program's own code:** that its libraries never crash, and that there's enough memory. The program stops if the CSV library can't write a row, which is checked at run time.
 

@@ -51,6 +51,7 @@ fn Options.equipment(self) -> Equipment {
 
 table Exit    | code: u8 {
   kept_up     | 0
+  gave_help   | 0
   fell_short  | 1
   bad_input   | 2
   output_lost | 3
@@ -155,9 +156,25 @@ fn stop(exit: Exit, message: Str) -> u8 {
   io.report(exit.code, "rootzone: {system.unquoted_line(message)}")
 }
 
+// Returns the code for `exit`, unless the output is lost.
+fn print(output: Str, exit: Exit) -> u8 {
+  io.with_stdout(add => add(output)) catch e {
+    return stop(:output_lost, "the output is incomplete: {e}")
+  }
+
+  exit.code
+}
+
 fn main() -> u8 {
-  // Every run either refuses its options, or loads the season that they give.
-  claim cli.read<Options> returned _ or cli.report returned result
+  // Every run either gives help, refuses its options, or loads the season that they give.
+  claim cli.read<Options> returned _ or any cli.read<Options>(_, _, _, _, _) failed e {
+    if e.reason is :help {
+      io.with_stdout failed _ or (io.with_stdout returned _ and result == 0)
+    } else {
+      cli.report returned result
+    }
+  }
+
   claim after cli.read<Options>(_, _, _, _, _) returned options { load_season(options) called }
   claim if load_season failed _ { result == 2 and io.printed() == [] }
 
@@ -193,7 +210,11 @@ fn main() -> u8 {
     }
   }
 
-  options = cli.read<Options>("rootzone") catch e { return cli.report(e) }
+  options = cli.read<Options>("rootzone", prints_help: false) catch e {
+    if e.reason is not :help { return cli.report(e) }
+    return print(e.help.map(line => "{line.unquoted()}\n").join(""), :gave_help)
+  }
+
   season = load_season(options) catch e { return stop(:bad_input, "{e.source}: {e.reason}") }
   entries = schedule.plan(season, options.equipment())
   output = if options.daily {
@@ -202,10 +223,6 @@ fn main() -> u8 {
     report.summary(season, entries, Balance(season, entries))
   }
 
-  io.with_stdout(add => add(output)) catch e {
-    return stop(:output_lost, "the output is incomplete: {e}")
-  }
-
   falls_short = entries[season.today..].any(entry => entry.falls_short())
-  if falls_short { Exit.fell_short.code } else { Exit.kept_up.code }
+  print(output, if falls_short { :fell_short } else { :kept_up })
 }

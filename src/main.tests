@@ -207,9 +207,20 @@ test "a figure that's missing or out of range is refused" with scenarios {
   })
 }
 
-test "a reader that goes away ends the tool with 141" with scenarios {
+test "help goes to standard output, and exits with 0" with scenarios {
+  line = each("--help", "-h", "{arguments()} --help")
   with_tool(() => {
-    process = start_command(arguments())
+    outcome = run_command(line)
+    expect outcome.exit_code == 0 and outcome.stderr == ""
+    expect outcome.stdout.starts_with("usage: rootzone [options] ROOTS WEATHER\nSays when to")
+    expect outcome.stdout.ends_with("\n  -h, --help\n")
+  })
+}
+
+test "a reader that goes away ends the tool with 141" with scenarios {
+  line = each(arguments(), "--help")
+  with_tool(() => {
+    process = start_command(line)
     process.close_output()
     expect process.wait_for_exit(1m) == 141
   })

@@ -1,7 +1,7 @@
 # Notes
 
 ## Open questions
-- **Can a row with no comma in it count as a row?** Rule 12 says that stray quotes never hide a row, but a quoted cell may have several lines if it has no comma. So a last row that's written with semicolons, tabs or spaces can still vanish between ditto marks, as in `2027-06-02,0,8,"` followed by `2027-06-03;0;8;"`. It can't be told from the second line of a note, so the program keeps to the simple rule and takes it for one. Refusing every line break in a cell would close the gap.
+- **What if no comma falls between two stray quotes?** Rule 12 says that they never hide a row, but a quoted cell may have several lines if it has no comma. So a row that's written with semicolons, tabs or spaces can still vanish, as when `2027-06-02,0,8,"` is followed by `2027-06-03;0;8;"`. Two rows that both lack cells can also be read as one, if a quote ends the first and begins the second. Neither can be told from a note of two lines, so the program keeps to the simple rule and accepts them. Should every line break in a cell be refused, which would close the gap?
 
 ## Rules that must always hold
 1. Water is never invented or lost. Rain, irrigation, use, drainage and newly reached soil explain every change in storage, exactly, for each day and for the season. The soil only brings the water that my figures say it had.

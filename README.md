@@ -120,7 +120,7 @@ The two files are CSV, like those in sample/. Columns can be in any order, and o
 
 A misspelled `irrigation_mm` is ignored like any other column, and `--today` is then refused. If you leave out `--today` as well, your record and bookings are lost without a word.
 
-**A quoted cell may hold commas or line breaks, but not both,** in either file and in the header too. Two stray quotes, such as ditto marks, make one cell of the rows between them, and this is how they're caught. It also refuses an honest note of two lines with a comma in it, so put that on one line. Lines with no comma between the quotes are always taken for a note, even if one was meant as a row.
+**A quoted cell may hold commas or line breaks, but not both,** in either file and in the header too. Two stray quotes, such as ditto marks, make one cell of the rows between them, and this is how they're caught. It also refuses an honest note of two lines with a comma in it, so put that on one line. If no comma falls between the two quotes, what's there is taken for a note, even if it was meant as a row, such as one written with semicolons.
 
 ## How a day goes
 1. The roots grow, and the water in the soil that they reach joins the store.
@@ -176,12 +176,12 @@ At 25 mm a day, the first sample asks for 16.99, 19.39 and 9.52 mm. With `--irri
 - The water balance's lines add up by their signs, and so do the flows in each row of the ledger.
 - The exit code is 1 if any day from today on falls short and 0 if none does, unless the output couldn't be written. If a file is refused, it's 2 and nothing goes to standard output.
 
-If a write to standard output fails, even of the help, the exit code is 3. Help that was written exits with 0. It's only tested that a full disk makes the write fail.
+If printing fails, even for the help, the exit code is 3. Help that was printed exits with 0. It's only tested that a full disk makes printing fail, and that a reader that goes away ends the program with 141.
 
 No index, sum or range check in the program's own code can fail.
 
 ## What's only tested
-- **Reading the files:** that a good file is accepted and read to its end, that each value comes from its own column, that spaces change nothing, that a cell with both a comma and a line break is refused, and that stray quotes can't hide a row that's written with commas, whatever else is wrong with it.
+- **Reading the files:** that a good file is accepted and read to its end, that each value comes from its own column, that spaces change nothing, that a cell with both a comma and a line break is refused, and that stray quotes with a comma between them can't hide a row, whatever else is wrong with it.
 - **Reading the options:** that each is taken for the right one, that the step is 0.01 if it's left out, that a step of 0 is refused, and that `--today` is refused without the `irrigation_mm` column.
 - **Writing the text:** the headline's dates and sentences, the wording of refusals and of the help, the layout of the tables, and the ledger's CSV.
 - **The other printed figures:** that each line of the water balance, and each of the ledger's other columns, shows the figure that it names. That includes capacity, depletion and allowable depletion.

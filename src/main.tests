@@ -1,41 +1,18 @@
 // These tests run the real main on a simulated machine.
 import time
-import server/scenarios { CommandResult, run_command, start_command, write_file }
+import server/scenarios { CommandResult, run_command, start_command }
+import ./harness { Field, deep, growing, irrigated_june, june, refusal, shallow }
 
-const roots_csv = "date,root_depth_mm\n2027-06-01,200\n2027-06-03,300\n"
-const weather_csv = """
-  date,rain_mm,use_mm
-  2027-06-01,0,4
-  2027-06-02,0,5
-  2027-06-03,0,12
-  2027-06-04,0,12.5
-  2027-06-05,40,3
-  """
+fn with_tool(scene: fn()) { scenarios.run(main, autostart: false, scene) }
 
-fn with_tool(scene: fn()) {
-  scenarios.run(
-    main,
-    autostart: false,
-    files: [("roots.csv", roots_csv), ("weather.csv", weather_csv)],
-    scene,
-  )
-}
-
-fn arguments(max_irrigation: Str = "10", allowable_depletion: Str = "50") -> Text {
-  "roots.csv weather.csv --soil-holds 100 --start-moisture 80 --deep-moisture 60"
-    + " --allowable-depletion {allowable_depletion} --max-irrigation {max_irrigation}"
-}
-
-fn refusal(message: Str) -> CommandResult {
-  CommandResult { exit_code: 2, stderr: "rootzone: {message}\n" }
-}
+fn hot_spell() -> Text { june(["0,4", "0,5", "0,12", "0,12.5", "40,3"]) }
 
 const no_today =
   "weather.csv: the irrigation_mm column needs --today (to plan the whole season, give the"
     + " weather's first day), on line 1"
 
-// By hand: the tank starts with 16 mm and holds 20, 25 and then 30. Left alone, it ends the first
-// days with 12, 10 and 1, against limits of 10, 12.5 and 15.
+// By hand: left alone, the tank ends the first days with 12, 10 and 1, against limits of 10, 12.5
+// and 15.
 test "says when to irrigate and how much" with scenarios {
   stdout = """
     2027-06-01 to 2027-06-05: irrigate on 3 days.
@@ -56,7 +33,9 @@ test "says when to irrigate and how much" with scenarios {
     = Stored at the end    30.00
 
     """
-  with_tool(() => { expect run_command(arguments()) == CommandResult { stdout } })
+  with_tool(() => {
+    expect growing.run(hot_spell(), "--max-irrigation 10") == CommandResult { stdout }
+  })
 }
 
 test "names the days when the equipment can't keep up" with scenarios {
@@ -85,13 +64,14 @@ test "names the days when the equipment can't keep up" with scenarios {
 
     """
   with_tool(() => {
-    expect run_command(arguments(max_irrigation: "4")) == CommandResult { exit_code: 1, stdout }
+    expect growing.run(hot_spell(), "--max-irrigation 4") == CommandResult { exit_code: 1, stdout }
   })
 }
 
 test "a crop that runs dry falls short, even with all of its water allowed" with scenarios {
+  field = Field { ..growing, soil: Soil { ..growing.soil, allowable_depletion: 100 } }
   with_tool(() => {
-    outcome = run_command(arguments(max_irrigation: "0", allowable_depletion: "100"))
+    outcome = field.run(hot_spell(), "--max-irrigation 0")
     expect outcome.exit_code == 1
     expect outcome.stdout.contains(
       "no irrigation.\nThe equipment can't keep up: 1 day falls short."
@@ -102,25 +82,20 @@ test "a crop that runs dry falls short, even with all of its water allowed" with
 }
 
 test "a bad file is named, and no schedule is printed" with scenarios {
+  options = "--max-irrigation 10"
+  late_roots = growing.with_roots("2027-06-02,300\n")
   with_tool(() => {
-    expect run_command(arguments().replace("weather.csv", "gone.csv"))
+    expect run_command(growing.prepare(hot_spell(), options).replace("weather.csv", "gone.csv"))
       == refusal("gone.csv: no such file or folder")
-
-    write_file("roots.csv", "date,root_depth_mm\n2027-06-01,0.3\n")
-    expect run_command(arguments())
+    expect growing.with_roots("2027-06-01,0.3\n").run(hot_spell(), options)
       == refusal("roots.csv: root_depth_mm: must be a whole number, on line 2")
-
-    write_file("roots.csv", "date,root_depth_mm\n2027-06-02,300\n")
-    expect run_command(arguments()) == refusal(
+    expect late_roots.run(hot_spell(), options) == refusal(
       "roots.csv: there's no root depth on or before 2027-06-01, when the weather begins"
     )
-
-    write_file("weather.csv", "date,rain_mm,use_mm\n2027-06-02,-1,0\n")
-    expect run_command(arguments())
+    expect late_roots.run("date,rain_mm,use_mm\n2027-06-02,-1,0\n", options)
       == refusal("weather.csv: rain_mm: must be 0 to 1000000000, on line 2")
-
-    write_file("weather.csv", each("", "date,rain_mm,use_mm\n"))
-    expect run_command(arguments()) == refusal("weather.csv: there are no days")
+    expect late_roots.run(each("", "date,rain_mm,use_mm\n"), options)
+      == refusal("weather.csv: there are no days")
   })
 }
 
@@ -132,10 +107,10 @@ fn stray_quote(file: Str, line: Int) -> CommandResult {
 }
 
 test "ditto marks and a malformed date don't hide a root depth" with scenarios {
-  roots = "date,root_depth_mm,note\n2027-05-01,100,\"\n2027-6-5,200,\"\n2027-06-20,1200,\n"
+  roots_csv = "date,root_depth_mm,note\n2027-05-01,100,\"\n2027-6-5,200,\"\n2027-06-20,1200,\n"
   with_tool(() => {
-    write_file("roots.csv", roots)
-    expect run_command(arguments()) == stray_quote("roots.csv", line: 2)
+    expect Field { ..growing, roots_csv }.run(hot_spell(), "--max-irrigation 10")
+      == stray_quote("roots.csv", line: 2)
   })
 }
 
@@ -146,8 +121,7 @@ test "nor do they hide the weather's first day or its last" with scenarios {
   )
 
   with_tool(() => {
-    write_file("weather.csv", weather)
-    expect run_command(arguments()) == stray_quote("weather.csv", line)
+    expect growing.run(weather, "--max-irrigation 10") == stray_quote("weather.csv", line)
   })
 }
 
@@ -175,32 +149,28 @@ test "one note may have a comma, and another a second line" with scenarios {
     2027-06-02,0,8,"sprayed
     2027-06-01 at noon"
     """
-  line = "roots.csv weather.csv --soil-holds 100 --start-moisture 100 --deep-moisture 100"
-    + " --allowable-depletion 50 --max-irrigation 10.00"
-
   with_tool(() => {
-    write_file("roots.csv", "date,root_depth_mm\n2027-06-01,200\n")
-    write_file("weather.csv", weather)
-    expect run_command(line) == CommandResult { stdout }
+    expect shallow.run(weather, "--max-irrigation 10.00") == CommandResult { stdout }
   })
 }
 
 test "a figure that's missing or out of range is refused" with scenarios {
-  (line, option) = each(
-    (arguments(allowable_depletion: "0.5"), "--allowable-depletion"),
-    (arguments(allowable_depletion: "101"), "--allowable-depletion"),
-    (arguments(max_irrigation: "-1"), "--max-irrigation"),
-    (arguments().replace("--deep-moisture 60", ""), "--deep-moisture"),
-    ("{arguments()} --end-moisture 0.5", "--end-moisture"),
-    ("{arguments()} --end-moisture 101", "--end-moisture"),
-    ("{arguments()} --irrigation-step 0", "--irrigation-step"),
-    ("{arguments()} --irrigation-step 0.00", "--irrigation-step"),
-    ("{arguments()} --irrigation-step -1", "--irrigation-step"),
-    ("{arguments()} --irrigation-step 0.005", "--irrigation-step"),
-    ("{arguments()} --irrigation-step 1000000000.01", "--irrigation-step"),
-  )
-
   with_tool(() => {
+    valid = growing.prepare(hot_spell(), "--max-irrigation 10")
+    (line, option) = each(
+      (valid.replace("depletion 50", "depletion 0.5"), "--allowable-depletion"),
+      (valid.replace("depletion 50", "depletion 101"), "--allowable-depletion"),
+      (valid.replace("--max-irrigation 10", "--max-irrigation -1"), "--max-irrigation"),
+      (valid.replace("--deep-moisture 60", ""), "--deep-moisture"),
+      ("{valid} --end-moisture 0.5", "--end-moisture"),
+      ("{valid} --end-moisture 101", "--end-moisture"),
+      ("{valid} --irrigation-step 0", "--irrigation-step"),
+      ("{valid} --irrigation-step 0.00", "--irrigation-step"),
+      ("{valid} --irrigation-step -1", "--irrigation-step"),
+      ("{valid} --irrigation-step 0.005", "--irrigation-step"),
+      ("{valid} --irrigation-step 1000000000.01", "--irrigation-step"),
+    )
+
     outcome = run_command(line)
     expect outcome.exit_code == 2 and outcome.stdout == ""
     expect outcome.stderr.lines()[0].contains(option)
@@ -208,9 +178,9 @@ test "a figure that's missing or out of range is refused" with scenarios {
 }
 
 test "help goes to standard output, and exits with 0" with scenarios {
-  line = each("--help", "-h", "{arguments()} --help")
   with_tool(() => {
-    outcome = run_command(line)
+    valid = growing.prepare(hot_spell(), "--max-irrigation 10")
+    outcome = run_command(each("--help", "-h", "{valid} --help"))
     expect outcome.exit_code == 0 and outcome.stderr == ""
     expect outcome.stdout.starts_with("usage: rootzone [options] ROOTS WEATHER\nSays when to")
     expect outcome.stdout.ends_with("\n  -h, --help\n")
@@ -218,9 +188,9 @@ test "help goes to standard output, and exits with 0" with scenarios {
 }
 
 test "a reader that goes away ends the tool with 141" with scenarios {
-  line = each(arguments(), "--help")
   with_tool(() => {
-    process = start_command(line)
+    valid = growing.prepare(hot_spell(), "--max-irrigation 10")
+    process = start_command(each(valid, "--help"))
     process.close_output()
     expect process.wait_for_exit(1m) == 141
   })
@@ -237,22 +207,9 @@ test "--daily prints each day's balance" with scenarios {
 
     """
   with_tool(() => {
-    expect run_command("{arguments(max_irrigation: "4")} --daily")
+    expect growing.run(hot_spell(), "--max-irrigation 4 --daily")
       == CommandResult { exit_code: 1, stdout }
   })
-}
-
-// Runs a tank of 20 mm that starts full and may lose 10. Each day is its rain, use and irrigation,
-// from 1 June.
-fn run_june(days: [Str], options: Str) -> CommandResult {
-  var weather = "date,rain_mm,use_mm,irrigation_mm\n"
-  for i, day in days { weather.add("2027-06-0{i + 1},{day}\n") }
-  write_file("weather.csv", weather)
-  write_file("roots.csv", "date,root_depth_mm\n2027-06-01,200\n")
-  run_command(
-    "roots.csv weather.csv --soil-holds 100 --start-moisture 100 --deep-moisture 50"
-      + " --allowable-depletion 50 {options}"
-  )
 }
 
 test "waters ahead of days off" with scenarios {
@@ -275,17 +232,18 @@ test "waters ahead of days off" with scenarios {
     = Stored at the end    10.00
 
     """
-  days: List<Str> = ["0,4,", "0,4,", "0,4,0.00", "0,4,0.00", "0,4,"]
+  weather = irrigated_june(["0,4,", "0,4,", "0,4,0.00", "0,4,0.00", "0,4,"])
   options = "--max-irrigation 5.00"
   with_tool(() => {
-    expect run_june(days, "{options} --today 2027-06-01") == CommandResult { stdout }
-    expect run_june(days, options) == refusal(no_today)
+    expect shallow.run(weather, "{options} --today 2027-06-01") == CommandResult { stdout }
+    expect shallow.run(weather, options) == refusal(no_today)
   })
 }
 
 test "a booking can't be more than the equipment can apply" with scenarios {
+  weather = irrigated_june(["0,4,5", "0,4,", "0,4,5.01"])
   with_tool(() => {
-    expect run_june(["0,4,5", "0,4,", "0,4,5.01"], "--max-irrigation 5 --today 2027-06-01")
+    expect shallow.run(weather, "--max-irrigation 5 --today 2027-06-01")
       == refusal("weather.csv: the 5.01 mm booked for 2027-06-03 is more than --max-irrigation")
   })
 }
@@ -309,11 +267,11 @@ test "counts on a booking to reach the end moisture" with scenarios {
     = Stored at the end    14.00
 
     """
-  days: List<Str> = ["0,4,", "0,4,", "0,4,", "0,4,6.00", "0,4,"]
+  weather = irrigated_june(["0,4,", "0,4,", "0,4,", "0,4,6.00", "0,4,"])
   options = "--max-irrigation 12.00 --end-moisture 70"
   with_tool(() => {
-    expect run_june(days, "{options} --today 2027-06-01") == CommandResult { stdout }
-    expect run_june(days, options) == refusal(no_today)
+    expect shallow.run(weather, "{options} --today 2027-06-01") == CommandResult { stdout }
+    expect shallow.run(weather, options) == refusal(no_today)
   })
 }
 
@@ -337,22 +295,22 @@ test "a missed end moisture is reported, but isn't a short day" with scenarios {
     = Stored at the end    12.00
 
     """
-  days: List<Str> = ["0,4,", "0,4,", "0,4,0.00"]
+  weather = irrigated_june(["0,4,", "0,4,", "0,4,0.00"])
   options = "--max-irrigation 2.00 --end-moisture 80"
   with_tool(() => {
-    expect run_june(days, "{options} --today 2027-06-01") == CommandResult { stdout }
-    expect run_june(days, options) == refusal(no_today)
+    expect shallow.run(weather, "{options} --today 2027-06-01") == CommandResult { stdout }
+    expect shallow.run(weather, options) == refusal(no_today)
   })
 }
 
 test "an end moisture below the usual limit is only missed by what's lacking of it" with scenarios {
   options = "--max-irrigation 0 --end-moisture 30 --today 2027-06-01"
   with_tool(() => {
-    expect run_june(["0,16,"], options).stdout.lines()[2]
+    expect shallow.run(irrigated_june(["0,16,"]), options).stdout.lines()[2]
       == "The last day ends 2.00 mm below the end moisture."
-    expect run_june(["0,25,"], options).stdout.lines()[2]
+    expect shallow.run(irrigated_june(["0,25,"]), options).stdout.lines()[2]
       == "The last day ends 6.00 mm below the end moisture."
-    expect run_june(["0,14,"], options).stdout.lines()[2] == ""
+    expect shallow.run(irrigated_june(["0,14,"]), options).stdout.lines()[2] == ""
   })
 }
 
@@ -382,9 +340,10 @@ test "replans from today, and a short day in the record doesn't change the exit 
     = Stored at the end    10.00
 
     """
-  days: List<Str> = ["0,6,", "0,6,", "0,4,18.00", "0,5,", "0,5,", "0,5,", "0,5,"]
+  weather = irrigated_june(["0,6,", "0,6,", "0,4,18.00", "0,5,", "0,5,", "0,5,", "0,5,"])
   with_tool(() => {
-    expect run_june(days, "--max-irrigation 8.00 --today 2027-06-04") == CommandResult { stdout }
+    expect shallow.run(weather, "--max-irrigation 8.00 --today 2027-06-04")
+      == CommandResult { stdout }
   })
 }
 
@@ -418,9 +377,9 @@ test "the record's tables follow the plan's" with scenarios {
     = Stored at the end    11.00
 
     """
-  days: List<Str> = ["0,7,3.00", "0,8,", "0,6,", "0,7,0.00", "9,3,"]
+  weather = irrigated_june(["0,7,3.00", "0,8,", "0,6,", "0,7,0.00", "9,3,"])
   with_tool(() => {
-    expect run_june(days, "--max-irrigation 5.00 --today 2027-06-03 --end-moisture 90")
+    expect shallow.run(weather, "--max-irrigation 5.00 --today 2027-06-03 --end-moisture 90")
       == CommandResult { exit_code: 1, stdout }
   })
 }
@@ -435,36 +394,31 @@ test "--daily covers the record too" with scenarios {
     2027-06-05,28.00,17.75,0.00,4.05,1.00,6.00,0.00,16.80,11.20,14.00,0.00
 
     """
-  weather = """
-    date,rain_mm,use_mm,irrigation_mm
-    2027-06-01,0.00,8.00,
-    2027-06-02,1.50,3.00,12.25
-    2027-06-03,0.00,6.00,
-    2027-06-04,0.00,6.00,2.00
-    2027-06-05,0.00,6.00,
-    """
-  line = "roots.csv weather.csv --soil-holds 100 --start-moisture 80 --deep-moisture 50"
-    + " --allowable-depletion 50 --max-irrigation 6.00 --today 2027-06-03 --end-moisture 60 --daily"
-
+  field = Field { ..shallow, soil: Soil { ..shallow.soil, start_moisture: 80 } }.with_roots(
+    "2027-06-01,200\n2027-06-05,280\n"
+  )
+  weather =
+    irrigated_june(["0.00,8.00,", "1.50,3.00,12.25", "0.00,6.00,", "0.00,6.00,2.00", "0.00,6.00,"])
+  options = "--max-irrigation 6.00 --today 2027-06-03 --end-moisture 60 --daily"
   with_tool(() => {
-    write_file("roots.csv", "date,root_depth_mm\n2027-06-01,200\n2027-06-05,280\n")
-    write_file("weather.csv", weather)
-    expect run_command(line) == CommandResult { stdout }
+    expect field.run(weather, options) == CommandResult { stdout }
   })
 }
 
 test "only the record may have more than the equipment can apply" with scenarios {
   today = each("2027-06-02", "2027-06-03")
+  weather = irrigated_june(["0,4,9.00", "0,4,", "0,4,5.01"])
   with_tool(() => {
-    expect run_june(["0,4,9.00", "0,4,", "0,4,5.01"], "--max-irrigation 5.00 --today {today}")
+    expect shallow.run(weather, "--max-irrigation 5.00 --today {today}")
       == refusal("weather.csv: the 5.01 mm booked for 2027-06-03 is more than --max-irrigation")
   })
 }
 
 test "today has to be one of the weather's dates" with scenarios {
   today = each("2027-05-31", "2027-06-04")
+  weather = irrigated_june(["0,4,3.00", "0,4,", "0,4,"])
   with_tool(() => {
-    expect run_june(["0,4,3.00", "0,4,", "0,4,"], "--max-irrigation 5.00 --today {today}")
+    expect shallow.run(weather, "--max-irrigation 5.00 --today {today}")
       == refusal("weather.csv: --today is {today}, which isn't one of its dates")
   })
 }
@@ -472,15 +426,16 @@ test "today has to be one of the weather's dates" with scenarios {
 test "a today that's no date at all is named too" with scenarios {
   today = each("2027-06-31", "tomorrow")
   with_tool(() => {
-    expect run_june(["0,4,"], "--max-irrigation 5 --today {today}")
+    expect shallow.run(irrigated_june(["0,4,"]), "--max-irrigation 5 --today {today}")
       == refusal("--today: {today} isn't a date, such as 2026-01-02")
   })
 }
 
 test "--today needs the irrigation column, even on the first day" with scenarios {
+  weather = "date,rain_mm,use_mm,irigation_mm\n2027-06-01,0,4,9\n2027-06-02,0,4,"
+  today = each("2027-06-01", "2027-06-02")
   with_tool(() => {
-    write_file("weather.csv", "date,rain_mm,use_mm,irigation_mm\n2027-06-01,0,4,9\n2027-06-02,0,4,")
-    expect run_command("{arguments()} --today {each("2027-06-01", "2027-06-02")}") == refusal(
+    expect growing.run(weather, "--max-irrigation 10 --today {today}") == refusal(
       "weather.csv: expected a header such as date,rain_mm,use_mm,irrigation_mm, but found no"
         + " irrigation_mm column, on line 1"
     )
@@ -488,43 +443,28 @@ test "--today needs the irrigation column, even on the first day" with scenarios
 }
 
 test "a record isn't taken for bookings when --today is forgotten" with scenarios {
-  days: List<Str> = ["0.00,8.00,", "0.00,8.00,", "0.00,8.00,5.00", "0.00,8.00,"]
+  weather = irrigated_june(["0.00,8.00,", "0.00,8.00,", "0.00,8.00,5.00", "0.00,8.00,"])
   with_tool(() => {
-    replan = run_june(days, "--max-irrigation 10.00 --today 2027-06-04")
+    replan = shallow.run(weather, "--max-irrigation 10.00 --today 2027-06-04")
     expect replan.exit_code == 1 and replan.stdout.contains("\n2027-06-04       7.00\n")
-    expect run_june(days, "--max-irrigation 10.00") == refusal(no_today)
+    expect shallow.run(weather, "--max-irrigation 10.00") == refusal(no_today)
   })
 }
 
 test "the irrigation column needs --today, even if all of its cells are empty" with scenarios {
+  weather = irrigated_june(["0,8,", "0,8,"])
   with_tool(() => {
-    expect run_june(["0,8,", "0,8,"], "--max-irrigation 10.00 {each("", "--daily")}")
-      == refusal(no_today)
+    expect shallow.run(weather, "--max-irrigation 10.00 {each("", "--daily")}") == refusal(no_today)
   })
 }
 
 test "a misspelled irrigation column is ignored, and needs no --today" with scenarios {
   column = each("irigation_mm", "Irrigation_mm", "irrigation mm", "irrigation")
+  misspelled = "date,rain_mm,use_mm,{column}\n2027-06-01,0,8,0\n2027-06-02,0,8,3\n"
   with_tool(() => {
-    write_file("weather.csv", "date,rain_mm,use_mm\n2027-06-01,0,8\n2027-06-02,0,8\n")
-    plain = run_command(arguments())
-    write_file("weather.csv", "date,rain_mm,use_mm,{column}\n2027-06-01,0,8,0\n2027-06-02,0,8,3\n")
-    expect plain.exit_code == 0 and run_command(arguments()) == plain
+    plain = growing.run(june(["0,8", "0,8"]), "--max-irrigation 10")
+    expect plain.exit_code == 0 and growing.run(misspelled, "--max-irrigation 10") == plain
   })
-}
-
-// Runs a tank of 40 mm that starts full and may lose 20. Each day is its cells after the date, from
-// 1 June, and `later_roots` has any more rows of root depths.
-fn run_steps(days: [Str], options: Str, later_roots: Str = "") -> CommandResult {
-  has_irrigation = days[0].count(",") == 2
-  var weather = "date,rain_mm,use_mm{if has_irrigation { ",irrigation_mm" } else { "" }}\n"
-  for i, day in days { weather.add("2027-06-{(i + 1).zero_pad(2)},{day}\n") }
-  write_file("weather.csv", weather)
-  write_file("roots.csv", "date,root_depth_mm\n2027-06-01,400\n{later_roots}")
-  run_command(
-    "roots.csv weather.csv --soil-holds 100 --start-moisture 100 --deep-moisture 80"
-      + " --allowable-depletion 50 {options}"
-  )
 }
 
 test "a last watering of 0.50 mm becomes a whole step" with scenarios {
@@ -545,9 +485,11 @@ test "a last watering of 0.50 mm becomes a whole step" with scenarios {
     = Stored at the end    24.50
 
     """
-  days: List<Str> = ["0,4.1", "0,4.1", "0,4.1", "0,4.1", "0,4.1"]
+  weather = june(["0,4.1", "0,4.1", "0,4.1", "0,4.1", "0,4.1"])
   options = "--max-irrigation 25.00 --irrigation-step 5.00"
-  with_tool(() => { expect run_steps(days, options) == CommandResult { stdout } })
+  with_tool(() => {
+    expect deep.run(weather, options) == CommandResult { stdout }
+  })
 }
 
 test "a watering that can see out the season rounds up" with scenarios {
@@ -568,9 +510,11 @@ test "a watering that can see out the season rounds up" with scenarios {
     = Stored at the end    22.70
 
     """
-  days: List<Str> = ["0,5", "0,5", "0,5", "0,5", "0,4.1", "0,4.1", "0,4.1"]
+  weather = june(["0,5", "0,5", "0,5", "0,5", "0,4.1", "0,4.1", "0,4.1"])
   options = "--max-irrigation 25.00 --irrigation-step 5.00"
-  with_tool(() => { expect run_steps(days, options) == CommandResult { stdout } })
+  with_tool(() => {
+    expect deep.run(weather, options) == CommandResult { stdout }
+  })
 }
 
 test "only the last watering is less than the top setting" with scenarios {
@@ -593,9 +537,11 @@ test "only the last watering is less than the top setting" with scenarios {
     = Stored at the end    21.80
 
     """
-  days: List<Str> = ["0,5", "0,5", "0,5", "0,5", "0,5", "0,5", "0,5", "0,5", "0,3.2"]
+  weather = june(["0,5", "0,5", "0,5", "0,5", "0,5", "0,5", "0,5", "0,5", "0,3.2"])
   options = "--max-irrigation 10.00 --irrigation-step 2.50"
-  with_tool(() => { expect run_steps(days, options) == CommandResult { stdout } })
+  with_tool(() => {
+    expect deep.run(weather, options) == CommandResult { stdout }
+  })
 }
 
 test "--daily shows whole steps, and shortfalls to 0.01 mm" with scenarios {
@@ -609,10 +555,10 @@ test "--daily shows whole steps, and shortfalls to 0.01 mm" with scenarios {
     2027-06-06,40.00,15.65,1.00,4.00,0.00,0.00,0.00,20.65,19.35,20.00,0.00
 
     """
-  days: List<Str> = ["0,4", "0,12", "0,12", "0,12", "0,12.35", "1,0"]
+  weather = june(["0,4", "0,12", "0,12", "0,12", "0,12.35", "1,0"])
   options = "--max-irrigation 6.00 --irrigation-step 2.00 --daily"
   with_tool(() => {
-    expect run_steps(days, options) == CommandResult { exit_code: 1, stdout }
+    expect deep.run(weather, options) == CommandResult { exit_code: 1, stdout }
   })
 }
 
@@ -639,9 +585,12 @@ test "the record and bookings needn't be whole steps" with scenarios {
     = Stored at the end    25.20
 
     """
-  days: List<Str> = ["0,6,", "0,6,7.35", "0,6,", "0,6,", "0,5,1.25", "0,5,", "0,5.1,", "0,4.3,0"]
+  weather =
+    irrigated_june(["0,6,", "0,6,7.35", "0,6,", "0,6,", "0,5,1.25", "0,5,", "0,5.1,", "0,4.3,0"])
   options = "--max-irrigation 16.00 --today 2027-06-04 --end-moisture 60 --irrigation-step 2.00"
-  with_tool(() => { expect run_steps(days, options) == CommandResult { stdout } })
+  with_tool(() => {
+    expect deep.run(weather, options) == CommandResult { stdout }
+  })
 }
 
 test "equipment that only runs one set, with growing roots" with scenarios {
@@ -664,16 +613,18 @@ test "equipment that only runs one set, with growing roots" with scenarios {
     = Stored at the end    44.40
 
     """
-  days: List<Str> = ["0,7", "0,7", "0,7", "0,7", "0,7", "0,7", "0,7", "0,7", "0,7", "0,7"]
+  weather = june(["0,7", "0,7", "0,7", "0,7", "0,7", "0,7", "0,7", "0,7", "0,7", "0,7"])
+  field = deep.with_roots("2027-06-01,400\n2027-06-11,600\n")
   options = "--max-irrigation 20.00 --irrigation-step 20.00"
   with_tool(() => {
-    expect run_steps(days, options, later_roots: "2027-06-11,600\n") == CommandResult { stdout }
+    expect field.run(weather, options) == CommandResult { stdout }
   })
 }
 
 test "a booking may be above the most whole steps, up to --max-irrigation" with scenarios {
+  weather = irrigated_june(["0,4,12"])
   with_tool(() => {
-    outcome = run_steps(["0,4,12"], "--max-irrigation 12 --irrigation-step 5 --today 2027-06-01")
+    outcome = deep.run(weather, "--max-irrigation 12 --irrigation-step 5 --today 2027-06-01")
     expect outcome.exit_code == 0 and outcome.stdout.contains("\n2027-06-01   12.00\n")
   })
 }
@@ -749,9 +700,9 @@ fn replan_of(sample: Sample, limit: Int, today: Int) -> Run {
 
 // Writes the files, and returns the command line.
 fn prepare(soil: Soil, sample: Sample, run: Run) -> Text {
-  var roots = "date,root_depth_mm\n"
+  var roots_csv = "date,root_depth_mm\n"
   var weather = "date,rain_mm,use_mm{if run.cells.is_empty() { "" } else { ",irrigation_mm" }}\n"
-  for (day, depth) in sample.root_points() { roots.add("{sample.date(day)},{depth}\n") }
+  for (day, depth) in sample.root_points() { roots_csv.add("{sample.date(day)},{depth}\n") }
   for i, day in sample.days {
     weather.add("{sample.date(i)},{decimal(day.rain else 0)},{decimal(day.demand)}")
     if not run.cells.is_empty() {
@@ -761,17 +712,11 @@ fn prepare(soil: Soil, sample: Sample, run: Run) -> Text {
     weather.push('\n')
   }
 
-  write_file("roots.csv", roots)
-  write_file("weather.csv", weather)
-
-  var line =
-    "roots.csv weather.csv --soil-holds {soil.holds} --start-moisture {soil.start_moisture}"
-      + " --deep-moisture {soil.deep_moisture} --allowable-depletion {soil.allowable_depletion}"
-      + " --max-irrigation {decimal(run.limit)}"
-  if run.step is some(step) { line.add(" --irrigation-step {decimal(step)}") }
-  if run.today is some(day) { line.add(" --today {sample.date(day)}") }
-  if soil.end_moisture > 0 { line.add(" --end-moisture {soil.end_moisture}") }
-  line
+  var options = "--max-irrigation {decimal(run.limit)}"
+  if run.step is some(step) { options.add(" --irrigation-step {decimal(step)}") }
+  if run.today is some(day) { options.add(" --today {sample.date(day)}") }
+  if soil.end_moisture > 0 { options.add(" --end-moisture {soil.end_moisture}") }
+  Field { soil, roots_csv }.prepare(weather, options)
 }
 
 // Adds up each step's growth, as far as it has got by that day.

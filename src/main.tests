@@ -114,7 +114,8 @@ test "ditto marks and a malformed date don't hide a root depth" with scenarios {
   })
 }
 
-test "nor do they hide the weather's first day or its last" with scenarios {
+test "ditto marks and a malformed date don't hide the weather's first day or its last"
+    with scenarios {
   (weather, line) = each(
     ("date,rain_mm,use_mm,\"\n2027-6-1,0,8,\"\n2027-06-02,0,8,\n2027-06-03,0,8,\n", 1),
     ("date,rain_mm,use_mm,note\n2027-06-01,0,8,hot\n2027-06-02,0,8,\"\n3 June,0,8,\"\n", 3),
@@ -233,10 +234,9 @@ test "waters ahead of days off" with scenarios {
 
     """
   weather = irrigated_june(["0,4,", "0,4,", "0,4,0.00", "0,4,0.00", "0,4,"])
-  options = "--max-irrigation 5.00"
+  options = "--max-irrigation 5.00 --today 2027-06-01"
   with_tool(() => {
-    expect shallow.run(weather, "{options} --today 2027-06-01") == CommandResult { stdout }
-    expect shallow.run(weather, options) == refusal(no_today)
+    expect shallow.run(weather, options) == CommandResult { stdout }
   })
 }
 
@@ -268,10 +268,9 @@ test "counts on a booking to reach the end moisture" with scenarios {
 
     """
   weather = irrigated_june(["0,4,", "0,4,", "0,4,", "0,4,6.00", "0,4,"])
-  options = "--max-irrigation 12.00 --end-moisture 70"
+  options = "--max-irrigation 12.00 --end-moisture 70 --today 2027-06-01"
   with_tool(() => {
-    expect shallow.run(weather, "{options} --today 2027-06-01") == CommandResult { stdout }
-    expect shallow.run(weather, options) == refusal(no_today)
+    expect shallow.run(weather, options) == CommandResult { stdout }
   })
 }
 
@@ -296,10 +295,9 @@ test "a missed end moisture is reported, but isn't a short day" with scenarios {
 
     """
   weather = irrigated_june(["0,4,", "0,4,", "0,4,0.00"])
-  options = "--max-irrigation 2.00 --end-moisture 80"
+  options = "--max-irrigation 2.00 --end-moisture 80 --today 2027-06-01"
   with_tool(() => {
-    expect shallow.run(weather, "{options} --today 2027-06-01") == CommandResult { stdout }
-    expect shallow.run(weather, options) == refusal(no_today)
+    expect shallow.run(weather, options) == CommandResult { stdout }
   })
 }
 
@@ -414,7 +412,7 @@ test "only the record may have more than the equipment can apply" with scenarios
   })
 }
 
-test "today has to be one of the weather's dates" with scenarios {
+test "--today has to be one of the weather's dates" with scenarios {
   today = each("2027-05-31", "2027-06-04")
   weather = irrigated_june(["0,4,3.00", "0,4,", "0,4,"])
   with_tool(() => {
@@ -423,7 +421,7 @@ test "today has to be one of the weather's dates" with scenarios {
   })
 }
 
-test "a today that's no date at all is named too" with scenarios {
+test "a --today that isn't a date is refused by name" with scenarios {
   today = each("2027-06-31", "tomorrow")
   with_tool(() => {
     expect shallow.run(irrigated_june(["0,4,"]), "--max-irrigation 5 --today {today}")
@@ -449,6 +447,19 @@ test "a record isn't taken for bookings when --today is forgotten" with scenario
     expect replan.exit_code == 1 and replan.stdout.contains("\n2027-06-04       7.00\n")
     expect shallow.run(weather, "--max-irrigation 10.00") == refusal(no_today)
   })
+}
+
+test "days off and bookings are refused without --today" with scenarios {
+  (weather, options) = each(
+    (irrigated_june(["0,4,", "0,4,", "0,4,0.00", "0,4,0.00", "0,4,"]), "--max-irrigation 5.00"),
+    (
+      irrigated_june(["0,4,", "0,4,", "0,4,", "0,4,6.00", "0,4,"]),
+      "--max-irrigation 12.00 --end-moisture 70",
+    ),
+    (irrigated_june(["0,4,", "0,4,", "0,4,0.00"]), "--max-irrigation 2.00 --end-moisture 80"),
+  )
+
+  with_tool(() => { expect shallow.run(weather, options) == refusal(no_today) })
 }
 
 test "the irrigation column needs --today, even if all of its cells are empty" with scenarios {
@@ -593,7 +604,7 @@ test "the record and bookings needn't be whole steps" with scenarios {
   })
 }
 
-test "equipment that only runs one set, with growing roots" with scenarios {
+test "equipment with only one setting keeps up with growing roots" with scenarios {
   stdout = """
     2027-06-01 to 2027-06-10: irrigate on 3 days.
     No day falls short.
@@ -922,7 +933,7 @@ fn compare_with_model(soil: Soil, sample: Sample, run: Run) {
   expect daily.exit_code == summary.exit_code
 }
 
-test "following the printed schedule does what the ledger and the report say" (
+test "a whole season's ledger and report agree with the model" (
   soil: Soil,
   sample: Sample,
   limit: Hundredths,
@@ -932,11 +943,24 @@ test "following the printed schedule does what the ledger and the report say" (
 
 type Position = Int where 0 <= it < 45
 
-test "so does following a replan" (soil: Soil, sample: Sample, limit: Hundredths, today: Position?)
-    with scenarios {
+test "a replan's ledger and report agree with the model" (
+  soil: Soil,
+  sample: Sample,
+  limit: Hundredths,
+  today: Position?,
+) with scenarios {
+  run = replan_of(sample, limit, (today else 0) % sample.days.size)
+  with_tool(() => compare_with_model(soil, sample, run))
+}
+
+test "every replan is refused without --today" (
+  soil: Soil,
+  sample: Sample,
+  limit: Hundredths,
+  today: Position?,
+) with scenarios {
   run = replan_of(sample, limit, (today else 0) % sample.days.size)
   with_tool(() => {
-    compare_with_model(soil, sample, run)
     expect run_command(prepare(soil, sample, Run { ..run, today: none })) == refusal(no_today)
   })
 }
@@ -946,7 +970,7 @@ type StepSize = Int where 1 <= it <= 1500
 // The limit is drawn as steps and a remainder, so that it's seldom less than one step.
 type StepCount = Int where 0 <= it <= 8
 
-test "so does following a schedule in whole steps" (
+test "the ledger and report for whole steps agree with the model" (
   soil: Soil,
   sample: Sample,
   step: StepSize,
@@ -964,8 +988,11 @@ test "so does following a schedule in whole steps" (
   with_tool(() => compare_with_model(soil, sample, Run { ..run, step }))
 }
 
-test "a step of 0.01 is the same as none" (soil: Soil, sample: Sample, limit: Hundredths)
-    with scenarios {
+test "a step of 0.01 gives the same ledger as no --irrigation-step" (
+  soil: Soil,
+  sample: Sample,
+  limit: Hundredths,
+) with scenarios {
   with_tool(() => {
     line = "{prepare(soil, sample, replan_of(sample, limit, 0))} --daily"
     expect run_command("{line} --irrigation-step 0.01") == run_command(line)

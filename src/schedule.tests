@@ -100,7 +100,7 @@ test "a watering that can see out the season isn't split, even if some of it dra
   expect entries[0].drained == 3
 }
 
-test "nor is it split when days off will fall short whatever is done" {
+test "a watering isn't split when days off will fall short whatever is done" {
   entries = plan(season_of([(0, 22), (10, 0), (0, 30)]).giving(2, 0), up_to(100, step: 5))
   expect irrigations(entries) == [15, 0, 0]
   expect shortfalls(entries) == [0, 0, 10]

@@ -1,15 +1,10 @@
 // These tests run the real main on a simulated machine.
-import time
 import server/scenarios { CommandResult, run_command, start_command }
-import ./harness { Field, deep, growing, irrigated_june, june, refusal, shallow }
-
-fn with_tool(scene: fn()) { scenarios.run(main, autostart: false, scene) }
+import ./command_tests/harness {
+  Field, deep, growing, irrigated_june, june, no_today_refusal, refusal, shallow, with_tool,
+}
 
 fn hot_spell() -> Text { june(["0,4", "0,5", "0,12", "0,12.5", "40,3"]) }
-
-const no_today =
-  "weather.csv: the irrigation_mm column needs --today (to plan the whole season, give the"
-    + " weather's first day), on line 1"
 
 // By hand: left alone, the tank ends the first days with 12, 10 and 1, against limits of 10, 12.5
 // and 15.
@@ -445,7 +440,7 @@ test "a record isn't taken for bookings when --today is forgotten" with scenario
   with_tool(() => {
     replan = shallow.run(weather, "--max-irrigation 10.00 --today 2027-06-04")
     expect replan.exit_code == 1 and replan.stdout.contains("\n2027-06-04       7.00\n")
-    expect shallow.run(weather, "--max-irrigation 10.00") == refusal(no_today)
+    expect shallow.run(weather, "--max-irrigation 10.00") == no_today_refusal()
   })
 }
 
@@ -459,13 +454,14 @@ test "days off and bookings are refused without --today" with scenarios {
     (irrigated_june(["0,4,", "0,4,", "0,4,0.00"]), "--max-irrigation 2.00 --end-moisture 80"),
   )
 
-  with_tool(() => { expect shallow.run(weather, options) == refusal(no_today) })
+  with_tool(() => { expect shallow.run(weather, options) == no_today_refusal() })
 }
 
 test "the irrigation column needs --today, even if all of its cells are empty" with scenarios {
   weather = irrigated_june(["0,8,", "0,8,"])
   with_tool(() => {
-    expect shallow.run(weather, "--max-irrigation 10.00 {each("", "--daily")}") == refusal(no_today)
+    expect shallow.run(weather, "--max-irrigation 10.00 {each("", "--daily")}")
+      == no_today_refusal()
   })
 }
 
@@ -637,387 +633,5 @@ test "a booking may be above the most whole steps, up to --max-irrigation" with 
   with_tool(() => {
     outcome = deep.run(weather, "--max-irrigation 12 --irrigation-step 5 --today 2027-06-01")
     expect outcome.exit_code == 0 and outcome.stdout.contains("\n2027-06-01   12.00\n")
-  })
-}
-
-type Hundredths = Int where 0 <= it <= 1500
-type Growth = Int where 0 <= it <= 200
-type DayCount = Int where 0 <= it <= 20
-data SampleDay { rain: Hundredths?, demand: Hundredths, irrigation: Hundredths? }
-type SampleDays = List<SampleDay> where 1 <= it.size <= 45
-data RootStep { days_skipped: DayCount, growth: Growth }
-
-// Each season begins shortly before one of these dates, so that it's likely to cross it.
-table Landmark   | date: Str {
-  new_month      | "2027-08-01"
-  new_year       | "2028-01-01"
-  leap_day       | "2028-02-29"
-  no_leap_day    | "2100-03-01"
-  computer_epoch | "1970-01-01"
-}
-
-// The root dates may be days or weeks apart, and may end before the weather does, or after.
-data Sample {
-  landmark: Landmark,
-  days_to_landmark: DayCount,
-  days_since_planting: DayCount,
-  planting_depth: Growth,
-  root_steps: List<RootStep>,
-  days: SampleDays,
-} where root_steps.size <= 45
-
-// Days are counted from the first day of weather.
-fn Sample.date(self, day: Int) -> Text {
-  date = time.Date.parse(@landmark.date)?.plus_days(day - @days_to_landmark)
-  "{date else panic("it's far from the calendar's ends")}"
-}
-
-// Each given root depth, after its day.
-fn Sample.root_points(self) -> List<(Int, Int)> {
-  var day = -@days_since_planting, depth = Int(@planting_depth)
-  var points: List<(Int, Int)> = [(day, depth)]
-  for step in @root_steps {
-    day += 1 + step.days_skipped
-    depth += step.growth
-    points.push((day, depth))
-  }
-
-  points
-}
-
-fn decimal(hundredths: Int) -> Text { "{hundredths / 100}.{(hundredths % 100).zero_pad(2)}" }
-
-// What the grower adds to a sample. With no `cells`, the weather has no irrigation column.
-data Run { limit: Int, step: Int? = none, cells: List<Int?> = [], today: Int? = none }
-
-// Every amount that the equipment can be set to, in order.
-fn Run.settings(self) -> List<Int> {
-  var amounts = List<Int>()
-  for amount in 0..=@limit by (@step else 1) { amounts.push(amount) }
-  amounts
-}
-
-fn Run.top(self) -> Int { @limit - @limit % (@step else 1) }
-
-// The sample's irrigation is the record before today, and after that is cut to what can be booked.
-fn replan_of(sample: Sample, limit: Int, today: Int) -> Run {
-  var cells = List<Int?>()
-  for i, day in sample.days {
-    cells.push(day.irrigation.map(amount => if i < today { amount } else { min(amount, limit) }))
-  }
-
-  Run { limit, cells, today }
-}
-
-// Writes the files, and returns the command line.
-fn prepare(soil: Soil, sample: Sample, run: Run) -> Text {
-  var roots_csv = "date,root_depth_mm\n"
-  var weather = "date,rain_mm,use_mm{if run.cells.is_empty() { "" } else { ",irrigation_mm" }}\n"
-  for (day, depth) in sample.root_points() { roots_csv.add("{sample.date(day)},{depth}\n") }
-  for i, day in sample.days {
-    weather.add("{sample.date(i)},{decimal(day.rain else 0)},{decimal(day.demand)}")
-    if not run.cells.is_empty() {
-      weather.add(",{run.cells[i].map(amount => decimal(amount)) else ""}")
-    }
-
-    weather.push('\n')
-  }
-
-  var options = "--max-irrigation {decimal(run.limit)}"
-  if run.step is some(step) { options.add(" --irrigation-step {decimal(step)}") }
-  if run.today is some(day) { options.add(" --today {sample.date(day)}") }
-  if soil.end_moisture > 0 { options.add(" --end-moisture {soil.end_moisture}") }
-  Field { soil, roots_csv }.prepare(weather, options)
-}
-
-// Adds up each step's growth, as far as it has got by that day.
-fn model_depth(sample: Sample, day: Int) -> Int {
-  var depth = Int(sample.planting_depth), days_left = day + sample.days_since_planting
-  for step in sample.root_steps {
-    length = 1 + step.days_skipped
-    depth += step.growth * days_left.clamp(0, length) / length
-    days_left -= length
-  }
-
-  depth
-}
-
-// A plain model of the spec, which gives the numbers in the ledger's rows for a given schedule.
-fn model_ledger(soil: Soil, sample: Sample, irrigations: [Int]) -> List<List<Int>> {
-  var capacity = model_depth(sample, 0) * soil.holds / 10
-  var stored = capacity * soil.start_moisture / 100, rows = List<List<Int>>()
-  for i, day in sample.days {
-    found_before = capacity * soil.deep_moisture / 100
-    capacity = model_depth(sample, i) * soil.holds / 10
-    found = capacity * soil.deep_moisture / 100 - found_before
-    allowable = capacity * soil.allowable_depletion / 100
-    rain = day.rain else 0
-    level = stored + found + rain + irrigations[i] - day.demand
-    end = level.clamp(0, capacity)
-    used = day.demand + min(level, 0)
-    drained = max(level - capacity, 0)
-    short = max(capacity - level - allowable, 0)
-    flows: List<Int> = [capacity, stored, rain, irrigations[i], found, used, drained]
-    rows.push(flows + [end, capacity - end, allowable, short])
-    stored = end
-  }
-
-  rows
-}
-
-// The ledger's columns after the date.
-type Column =
-  | capacity
-  | start
-  | rain
-  | irrigation
-  | new_soil
-  | used
-  | drainage
-  | end
-  | depletion
-  | allowable
-  | short
-
-fn column_of(rows: [List<Int>], column: Column) -> List<Int> { rows.map(row => row[Int(column)]) }
-
-fn model_end_miss(soil: Soil, rows: [List<Int>]) -> Int {
-  last = rows[rows.size - 1]
-  max(last[Int(Column.capacity)] * soil.end_moisture / 100 - last[Int(Column.end)], 0)
-}
-
-// What a day gets, if that isn't up to the schedule.
-fn Run.given(self, day: Int) -> Int? {
-  cell = if @cells.is_empty() { none } else { @cells[day] }
-  if day < (@today else 0) { cell else 0 } else { cell }
-}
-
-// Carries on from `start` to the season's end, with `amount` on each day that's left open.
-fn finish(sample: Sample, run: Run, start: [Int], amount: Int) -> List<Int> {
-  var irrigations = copy start
-  for day in start.size..sample.days.size { irrigations.push(run.given(day) else amount) }
-  irrigations
-}
-
-// More water never makes any part of this worse, so equal totals mean that every part is equal.
-fn model_harm(soil: Soil, sample: Sample, irrigations: [Int]) -> Int {
-  rows = model_ledger(soil, sample, irrigations)
-  column_of(rows, :short).sum() + model_end_miss(soil, rows)
-}
-
-// The irrigation for the day after `so_far`, found by trying amounts on the model.
-fn model_irrigation(soil: Soil, sample: Sample, run: Run, so_far: [Int]) -> Int {
-  if run.given(so_far.size) is some(given) { return given }
-
-  // It waits if running flat out from tomorrow does as well as from today.
-  best = model_harm(soil, sample, finish(sample, run, so_far, run.top()))
-  if model_harm(soil, sample, finish(sample, run, so_far + [0], run.top())) == best { return 0 }
-
-  // The refill is all that would do any good if this were the last watering.
-  least_harm = model_harm(soil, sample, finish(sample, run, so_far + [run.top()], 0))
-  refill = List.filled_by(run.top(), amount => amount).partition_point(amount => {
-    model_harm(soil, sample, finish(sample, run, so_far + [amount], 0)) > least_harm
-  })
-
-  settings = run.settings()
-  above = settings.partition_point(amount => amount < refill)
-  if settings[above] == refill { return refill }
-
-  // Between two steps, it takes the lower if that does as well with no other watering for a while.
-  days = model_horizon(soil, sample, finish(sample, run, so_far + [refill], 0), so_far.size)
-  coasting = finish(sample, run, so_far + [settings[above - 1]], 0)[..days]
-  lasts = model_harm(soil, sample, finish(sample, run, coasting, run.top())) == best
-  settings[if lasts { above - 1 } else { above }]
-}
-
-// How many of the season's days a refill on day `from` has to cover. That's all of them if it sees
-// out the season, and otherwise up to the last full tank before it runs short.
-fn model_horizon(soil: Soil, sample: Sample, irrigations: [Int], from: Int) -> Int {
-  rows = model_ledger(soil, sample, irrigations)
-  var days = from + 1
-  for day in from..rows.size {
-    if rows[day][Int(Column.short)] > 0 { return days }
-    if rows[day][Int(Column.depletion)] == 0 { days = day + 1 }
-  }
-
-  if model_end_miss(soil, rows) > 0 { days } else { rows.size }
-}
-
-fn nonzero_days(sample: Sample, amounts: [Int], from: Int, to: Int) -> List<Text> {
-  var lines = List<Text>()
-  for i in from..to {
-    if amounts[i] > 0 { lines.push("{sample.date(i)} {decimal(amounts[i])}") }
-  }
-
-  lines
-}
-
-// The lines of the whole report, with single spaces.
-fn model_summary(soil: Soil, sample: Sample, rows: [List<Int>], today: Int) -> List<Text> {
-  waterings = nonzero_days(sample, column_of(rows, :irrigation), today, rows.size)
-  shortfalls = nonzero_days(sample, column_of(rows, :short), today, rows.size)
-  past_waterings = nonzero_days(sample, column_of(rows, :irrigation), 0, today)
-  past_shortfalls = nonzero_days(sample, column_of(rows, :short), 0, today)
-  watering = match waterings.size {
-    0 => "no irrigation"
-    1 => "irrigate on 1 day"
-    else => "irrigate on {waterings.size} days"
-  }
-
-  verdict = match shortfalls.size {
-    0 => "No day falls short."
-    1 => "The equipment can't keep up: 1 day falls short."
-    else => "The equipment can't keep up: {shortfalls.size} days fall short."
-  }
-
-  var lines: List<Text> = [
-    "{sample.date(today)} to {sample.date(rows.size - 1)}: {watering}.",
-    verdict,
-  ]
-  miss = model_end_miss(soil, rows)
-  if miss > 0 {
-    lines.push("The last day ends {decimal(miss)} mm below the end moisture.")
-  }
-
-  if not waterings.is_empty() { lines += ["", "Irrigate on mm"] + waterings }
-  if not shortfalls.is_empty() { lines += ["", "Falls short on by mm"] + shortfalls }
-  if not past_waterings.is_empty() { lines += ["", "Irrigated on mm"] + past_waterings }
-  if not past_shortfalls.is_empty() { lines += ["", "Fell short on by mm"] + past_shortfalls }
-  lines + [
-    "",
-    "Water balance mm",
-    "Stored at the start {decimal(column_of(rows, :start)[0])}",
-    "+ Rain {decimal(column_of(rows, :rain).sum())}",
-    "+ Irrigation {decimal(column_of(rows, :irrigation).sum())}",
-    "+ Newly reached soil {decimal(column_of(rows, :new_soil).sum())}",
-    "- Crop use {decimal(column_of(rows, :used).sum())}",
-    "- Drainage {decimal(column_of(rows, :drainage).sum())}",
-    "= Stored at the end {decimal(column_of(rows, :end)[rows.size - 1])}",
-  ]
-}
-
-fn ledger_numbers(daily: CommandResult) -> List<List<Int>> {
-  printed = daily.stdout.lines()[1..]
-  printed.map(row => row.split(',').filter_map(cell => cell.replace(".", "").to_int()))
-}
-
-fn compare_with_model(soil: Soil, sample: Sample, run: Run) {
-  line = prepare(soil, sample, run)
-  daily = run_command("{line} --daily")
-  for i, row in daily.stdout.lines()[1..] { expect row.starts_with("{sample.date(i)},") }
-
-  numbers = ledger_numbers(daily)
-  irrigations = column_of(numbers, :irrigation)
-  rows = model_ledger(soil, sample, irrigations)
-  expect numbers == rows
-  for i, amount in irrigations {
-    expect amount == model_irrigation(soil, sample, run, irrigations[..i])
-  }
-
-  today = run.today else 0
-  expect irrigations[today..].all(amount => amount <= run.limit)
-  for i, amount in irrigations {
-    if run.given(i) is none { expect amount % (run.step else 1) == 0 }
-  }
-
-  // A day is only as short as it would be with the equipment running flat out whenever it may.
-  flat_out = model_ledger(soil, sample, finish(sample, run, [], run.top()))
-  shortfalls = column_of(flat_out, :short)
-  expect column_of(rows, :short) == shortfalls
-  expect model_end_miss(soil, rows) == model_end_miss(soil, flat_out)
-
-  summary = run_command(line)
-  expect summary.stdout.lines().map(text => text.words().list().join(" "))
-    == model_summary(soil, sample, rows, today)
-  expect summary.exit_code == if shortfalls[today..].sum() == 0 { 0 } else { 1 }
-  expect daily.exit_code == summary.exit_code
-}
-
-test "a whole season's ledger and report agree with the model" (
-  soil: Soil,
-  sample: Sample,
-  limit: Hundredths,
-) with scenarios {
-  with_tool(() => compare_with_model(Soil { ..soil, end_moisture: 0 }, sample, Run { limit }))
-}
-
-type Position = Int where 0 <= it < 45
-
-test "a replan's ledger and report agree with the model" (
-  soil: Soil,
-  sample: Sample,
-  limit: Hundredths,
-  today: Position?,
-) with scenarios {
-  run = replan_of(sample, limit, (today else 0) % sample.days.size)
-  with_tool(() => compare_with_model(soil, sample, run))
-}
-
-test "every replan is refused without --today" (
-  soil: Soil,
-  sample: Sample,
-  limit: Hundredths,
-  today: Position?,
-) with scenarios {
-  run = replan_of(sample, limit, (today else 0) % sample.days.size)
-  with_tool(() => {
-    expect run_command(prepare(soil, sample, Run { ..run, today: none })) == refusal(no_today)
-  })
-}
-
-type StepSize = Int where 1 <= it <= 1500
-
-// The limit is drawn as steps and a remainder, so that it's seldom less than one step.
-type StepCount = Int where 0 <= it <= 8
-
-test "the ledger and report for whole steps agree with the model" (
-  soil: Soil,
-  sample: Sample,
-  step: StepSize,
-  steps: StepCount,
-  spare: Hundredths,
-  today: Position?,
-) with scenarios {
-  limit = steps * step + spare % step
-  run = if today is some(day) {
-    replan_of(sample, limit, day % sample.days.size)
-  } else {
-    Run { limit }
-  }
-
-  with_tool(() => compare_with_model(soil, sample, Run { ..run, step }))
-}
-
-test "a step of 0.01 gives the same ledger as no --irrigation-step" (
-  soil: Soil,
-  sample: Sample,
-  limit: Hundredths,
-) with scenarios {
-  with_tool(() => {
-    line = "{prepare(soil, sample, replan_of(sample, limit, 0))} --daily"
-    expect run_command("{line} --irrigation-step 0.01") == run_command(line)
-  })
-}
-
-test "following the plan, recording it and moving today on changes no day's figures" (
-  soil: Soil,
-  sample: Sample,
-  limit: Hundredths,
-  step: StepSize?,
-  start: Position,
-  days_later: Position,
-  writes_zeros: Bool,
-) with scenarios {
-  today = start % sample.days.size
-  later = today + days_later % (sample.days.size - today)
-  run = Run { ..replan_of(sample, limit, today), step }
-  with_tool(() => {
-    planned = run_command("{prepare(soil, sample, run)} --daily")
-    var rerun = Run { ..run, today: later }
-    for i, amount in column_of(ledger_numbers(planned), :irrigation)[..later] {
-      rerun.cells[i] = if amount > 0 or writes_zeros { amount } else { none }
-    }
-
-    expect run_command("{prepare(soil, sample, rerun)} --daily").stdout == planned.stdout
   })
 }

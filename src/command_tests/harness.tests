@@ -1,7 +1,10 @@
 // Runs the real main on a simulated machine, for the tests of the whole command.
 import time
 import server/scenarios { CommandResult, run_command, write_file }
-import ./soil { Soil }
+import ../main
+import ../soil { Soil }
+
+pub fn with_tool(scene: fn()) { scenarios.run(main.main, autostart: false, scene) }
 
 // All that a run needs besides its weather and its options.
 pub data Field { soil: Soil, roots_csv: Text }
@@ -59,4 +62,11 @@ fn from_june(header: Str, days: [Str]) -> Text {
 
 pub fn refusal(message: Str) -> CommandResult {
   CommandResult { exit_code: 2, stderr: "rootzone: {message}\n" }
+}
+
+pub fn no_today_refusal() -> CommandResult {
+  refusal(
+    "weather.csv: the irrigation_mm column needs --today (to plan the whole season, give the"
+      + " weather's first day), on line 1"
+  )
 }

@@ -50,6 +50,9 @@ pub fn june(days: [Str]) -> Text { from_june("date,rain_mm,use_mm", days) }
 // Weather from 1 June 2027. Each day is its rain, use and irrigation.
 pub fn irrigated_june(days: [Str]) -> Text { from_june("date,rain_mm,use_mm,irrigation_mm", days) }
 
+// Five days that dry the `growing` field past its limit, and then fill it.
+pub fn hot_spell() -> Text { june(["0,4", "0,5", "0,12", "0,12.5", "40,3"]) }
+
 fn from_june(header: Str, days: [Str]) -> Text {
   var weather = "{header}\n"
   for i, cells in days {

@@ -75,3 +75,41 @@ test "one note may have a comma, and another a second line" with scenarios {
     expect shallow.run(weather, "--max-irrigation 10.00") == CommandResult { stdout }
   })
 }
+
+test "untidy files are read by column name, whatever their spaces, quotes and line ends"
+    with scenarios {
+  stdout = """
+    2027-06-01 to 2027-06-03: irrigate on 1 day.
+    No day falls short.
+
+    Irrigate on    mm
+    2027-06-02   8.50
+
+    Water balance             mm
+      Stored at the start  20.00
+    + Rain                  1.50
+    + Irrigation            8.50
+    + Newly reached soil    0.00
+    - Crop use             20.00
+    - Drainage              0.00
+    = Stored at the end    10.00
+
+    """
+  field = Field { ..shallow, roots_csv: "root_depth_mm, date\r\n200.0, 2027-06-01\r\n" }
+  weather = "\u{feff}use_mm, note, date, rain_mm, irigation_mm\r\n"
+    + "8, \"hot, dry\" , 2027-06-01, 0, 9\r\n"
+    + "  \r\n"
+    + " \"8\" ,, 2027-06-02, 1.5,\r\n"
+    + "4.000,,2027-06-03,0,0"
+  with_tool(() => {
+    expect field.run(weather, "--max-irrigation 10.00") == CommandResult { stdout }
+  })
+}
+
+test "a skipped day is refused by its line, counting blank ones" with scenarios {
+  weather = "date,rain_mm,use_mm\n2027-06-01,0,8\n\n2027-06-03,0,8\n"
+  with_tool(() => {
+    expect shallow.run(weather, "--max-irrigation 10.00")
+      == refusal("weather.csv: expected the day after 2027-06-01, but found 2027-06-03, on line 4")
+  })
+}

@@ -1,6 +1,6 @@
 // Worked examples of watering in whole steps.
 import server/scenarios { CommandResult }
-import ./harness { deep, irrigated_june, june, with_tool }
+import ./harness { deep, irrigated_june, june, shallow, with_tool }
 
 test "a last watering of 0.50 mm becomes a whole step" with scenarios {
   stdout = """
@@ -161,5 +161,84 @@ test "a booking may be above the most whole steps, up to --max-irrigation" with 
   with_tool(() => {
     outcome = deep.run(weather, "--max-irrigation 12 --irrigation-step 5 --today 2027-06-01")
     expect outcome.exit_code == 0 and outcome.stdout.contains("\n2027-06-01   12.00\n")
+  })
+}
+
+test "refills round down so that nothing drains, and the last rounds up" with scenarios {
+  stdout = """
+    2027-06-01 to 2027-06-08: irrigate on 3 days.
+    No day falls short.
+
+    Irrigate on     mm
+    2027-06-02   20.00
+    2027-06-05   25.00
+    2027-06-08    5.00
+
+    Water balance             mm
+      Stored at the start  40.00
+    + Rain                  0.00
+    + Irrigation           50.00
+    + Newly reached soil    0.00
+    - Crop use             70.00
+    - Drainage              0.00
+    = Stored at the end    20.00
+
+    """
+  weather = june(["0,11", "0,11", "0,9", "0,9", "0,9", "0,9", "0,6", "0,6"])
+  options = "--max-irrigation 27.00 --irrigation-step 5.00"
+  with_tool(() => {
+    expect deep.run(weather, options) == CommandResult { stdout }
+  })
+}
+
+test "with a step above --max-irrigation, only bookings are applied" with scenarios {
+  stdout = """
+    2027-06-01 to 2027-06-03: irrigate on 1 day.
+    The equipment can't keep up: 1 day falls short.
+
+    Irrigate on    mm
+    2027-06-02   7.00
+
+    Falls short on  by mm
+    2027-06-03       7.00
+
+    Water balance             mm
+      Stored at the start  20.00
+    + Rain                  0.00
+    + Irrigation            7.00
+    + Newly reached soil    0.00
+    - Crop use             24.00
+    - Drainage              0.00
+    = Stored at the end     3.00
+
+    """
+  weather = irrigated_june(["0,8,", "0,8,7.00", "0,8,"])
+  options = "--max-irrigation 10.00 --today 2027-06-01 --irrigation-step 11.00"
+  with_tool(() => {
+    expect shallow.run(weather, options) == CommandResult { exit_code: 1, stdout }
+  })
+}
+
+test "a whole step is applied to gain 0.01 mm of the end moisture" with scenarios {
+  stdout = """
+    2027-06-01 to 2027-06-01: irrigate on 1 day.
+    No day falls short.
+
+    Irrigate on     mm
+    2027-06-01   25.00
+
+    Water balance             mm
+      Stored at the start  20.00
+    + Rain                  0.00
+    + Irrigation           25.00
+    + Newly reached soil    0.00
+    - Crop use              0.01
+    - Drainage             24.99
+    = Stored at the end    20.00
+
+    """
+  options = "--max-irrigation 25.00 --end-moisture 100 --irrigation-step 25.00"
+  with_tool(() => {
+    expect shallow.run(june(["0,0.01"]), options) == CommandResult { stdout }
   })
 }

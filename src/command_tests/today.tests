@@ -20,7 +20,11 @@ test "a --today that isn't a date is refused by name" with scenarios {
 }
 
 test "--today needs the irrigation column, even on the first day" with scenarios {
-  weather = "date,rain_mm,use_mm,irigation_mm\n2027-06-01,0,4,9\n2027-06-02,0,4,"
+  weather = each(
+    june(["0.00,8.00", "1.50,8.00", "0.00,4.00"]),
+    "date,rain_mm,use_mm,irigation_mm\n2027-06-01,0,4,9\n2027-06-02,0,4,",
+  )
+
   today = each("2027-06-01", "2027-06-02")
   with_tool(() => {
     expect growing.run(weather, "--max-irrigation 10 --today {today}") == refusal(

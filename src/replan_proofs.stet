@@ -70,7 +70,7 @@ spec fn is_rerun(rerun: Season, season: Season, planned: [Entry]) -> Bool {
 }
 
 // Each day opens with the same store. In the record it's then given the same water, and from today
-// on it's decided by the same reserves.
+// on it's decided by the same levels.
 proof fn retraces(
   season: Season,
   rerun: Season,
@@ -87,26 +87,24 @@ proof fn retraces(
     retraces(season, rerun, equipment, planned, replanned, i - 1)
   }
 
-  if i >= rerun.today {
-    reserve_only_looks_ahead(season, rerun, planned, i, equipment.top_setting())
-  }
+  if i >= rerun.today { levels_only_look_ahead(season, rerun, planned, i, equipment) }
 }
 
-// The prover finds this by itself, but it's the reason: no reserve depends on an earlier day.
-proof fn reserve_only_looks_ahead(
+// The prover finds this by itself, but it's the reason: no level depends on an earlier day.
+proof fn levels_only_look_ahead(
   season: Season,
   rerun: Season,
   planned: [Entry],
   i: Int,
-  daily_irrigation: Water,
+  equipment: Equipment,
 ) {
   require is_rerun(rerun, season, planned), rerun.today <= i < season.days.size
-  claim reserve(rerun, i, daily_irrigation) == reserve(season, i, daily_irrigation)
-  claim reserve(rerun, i, 0) == reserve(season, i, 0)
-  claim lasting_level(rerun, i, daily_irrigation) == lasting_level(season, i, daily_irrigation)
+  claim trigger_level(rerun, i, equipment) == trigger_level(season, i, equipment)
+  claim target_level(rerun, i) == target_level(season, i)
+  claim lasting_level(rerun, i, equipment) == lasting_level(season, i, equipment)
   decreases season.days.size - i
 
   if i + 1 < season.days.size {
-    reserve_only_looks_ahead(season, rerun, planned, i + 1, daily_irrigation)
+    levels_only_look_ahead(season, rerun, planned, i + 1, equipment)
   }
 }

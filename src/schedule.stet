@@ -1,16 +1,15 @@
-// Decides when to irrigate, and how much.
-//
-// Waiting for the soil to reach its limit is too late if the days ahead use more than the equipment
-// can supply. So the season is first worked through backward, to find what each day has to leave
-// in the tank for those that follow.
+// Decides when to irrigate, and how much, by the three levels that levels.stet explains.
 part schedule_proofs, replan_proofs, step_proofs
 
 import ./equipment { Equipment }
+import ./levels {
+  lasting_level, lasting_levels, target_level, target_levels, trigger_level, trigger_levels,
+}
 import ./roots { Roots }
 import ./season { Season, follows_figures, follows_weather }
 import ./soil { Soil }
 import ./tank { Day, Entry }
-import ./water { Millimeters, Water }
+import ./water { Water }
 import ./weather { Reading, Weather }
 
 // Whether `entries` is one way to get through the season with this equipment: it has every day,
@@ -27,6 +26,23 @@ pub spec fn is_feasible(entries: [Entry], season: Season, equipment: Equipment) 
   }
 }
 
+// The rule for a day that's left to the schedule. It's watered only if it would otherwise end below
+// its trigger level. It then gets the most steps that don't pass its target level, since part of a
+// step that drains may have to be made up with a whole one. If those don't reach its lasting
+// level, it gets one more. It never gets more than the equipment's top setting.
+spec fn follows_levels(entry: Entry, season: Season, i: Int, equipment: Equipment) -> Bool {
+  unwatered = entry.opening + entry.day.net_gain()
+  if entry.day.given_irrigation is some(given) {
+    entry.irrigation == given
+  } else if unwatered < trigger_level(season, i, equipment) {
+    down = equipment.round_down(target_level(season, i) - unwatered)
+    up = equipment.round_up(lasting_level(season, i, equipment) - unwatered)
+    entry.irrigation == min(max(down, up), equipment.top_setting())
+  } else {
+    entry.irrigation == 0
+  }
+}
+
 // Whether the day has a watering that the grower didn't give.
 spec fn is_scheduled(entry: Entry) -> Bool {
   entry.day.given_irrigation is none and entry.irrigation > 0
@@ -38,19 +54,19 @@ pub spec fn stored_before(entries: [Entry], i: Int, season: Season) -> Water {
 
 pub fn plan(season: Season, equipment: Equipment) -> List<Entry> {
   claim is_feasible(result, season, equipment)
-  claim every i in 0..result.size { follows_reserves(result[i], season, i, equipment) }
+  claim every i in 0..result.size { follows_levels(result[i], season, i, equipment) }
 
   // Less than a step drains on a day that the schedule chose to water. At 0.01 mm, that's nothing.
   claim every entry in result {
     if is_scheduled(entry) { entry.drained < equipment.step }
   }
 
-  triggers = reserves(season, equipment.top_setting())
-  targets = reserves(season, 0)
-  floors = lasting_levels(season, equipment.top_setting(), targets)
+  triggers = trigger_levels(season, equipment)
+  targets = target_levels(season)
+  lasting = lasting_levels(season, equipment, targets)
   var entries = List<Entry>(), stored = season.opening
   for i, day in season.days {
-    irrigation = irrigation_for(day, stored, triggers[i], floors[i], targets[i], equipment)
+    irrigation = irrigation_for(day, stored, triggers[i], lasting[i], targets[i], equipment)
     entry = day.run(stored, irrigation)
     entries.push(entry)
     stored = entry.closing
@@ -59,70 +75,20 @@ pub fn plan(season: Season, equipment: Equipment) -> List<Entry> {
   entries
 }
 
-// Below `trigger`, watering can't be put off for another day. Above `target`, more water would
-// only drain or be left over, beyond the end level. A watering rounds down from there, since part
-// of a step that drains may have to be made up with a whole one, but it doesn't go below `floor`.
+// Applies the rule in `follows_levels` to one day, given its three levels.
 fn irrigation_for(
   day: Day,
   opening: Water,
   trigger: Water,
-  floor: Water,
+  lasting: Water,
   target: Water,
   equipment: Equipment,
 ) -> Water {
-  require trigger <= floor <= target
+  require trigger <= lasting <= target
 
   if day.given_irrigation is some(given) { return given }
   unwatered = opening + day.net_gain()
   if unwatered >= trigger { return 0 }
-  refill = max(equipment.round_down(target - unwatered), equipment.round_up(floor - unwatered))
+  refill = max(equipment.round_down(target - unwatered), equipment.round_up(lasting - unwatered))
   min(refill, equipment.top_setting())
-}
-
-// For each day, the least that it can end with so that no day from then on falls short and the end
-// level is reached, if each later day gets its given irrigation, or else `daily_irrigation`. Where
-// even a full tank isn't enough, it's a full tank.
-fn reserves(season: Season, daily_irrigation: Water) -> List<Water> {
-  claim result.size == season.days.size
-  claim every i in 0..result.size { result[i] == reserve(season, i, daily_irrigation) }
-
-  var levels = List.filled(season.days.size, Water(0)), needed: Millimeters = season.end_level
-  for at, day in reverse season.days {
-    // `needed` is what the day that's worked out next has to leave, and the later days are done.
-    invariant if at > 0 {
-      reserve(season, at - 1, daily_irrigation)
-        == max(season.days[at - 1].safe_level(), min(needed, season.days[at - 1].capacity))
-    }
-
-    invariant every i in at..levels.size { levels[i] == reserve(season, i, daily_irrigation) }
-
-    levels[at] = max(day.safe_level(), min(needed, day.capacity))
-    needed = levels[at] - day.net_gain() - (day.given_irrigation else daily_irrigation)
-  }
-
-  levels
-}
-
-// For each day, the least that a watering can leave and still last: no trigger is passed before the
-// season ends, or before the targets are cut off by a full tank. One that left less would need
-// another step by then, so applying that step now costs nothing.
-fn lasting_levels(season: Season, daily_irrigation: Water, targets: [Water]) -> List<Water> {
-  require targets.size == season.days.size
-  proved require every i in 0..targets.size { targets[i] == reserve(season, i, 0) }
-  claim result.size == season.days.size
-  claim every i in 0..result.size { result[i] == lasting_level(season, i, daily_irrigation) }
-
-  var levels = reserves(season, daily_irrigation)
-  for at in reverse 0..levels.size {
-    invariant every i in 0..at { levels[i] == reserve(season, i, daily_irrigation) }
-    invariant every i in at..levels.size { levels[i] == lasting_level(season, i, daily_irrigation) }
-
-    next = season.days.get(at + 1) else continue
-    gain = next.net_gain() + (next.given_irrigation else 0)
-    if targets[at + 1] - gain <= season.days[at].capacity {
-      levels[at] = max(levels[at], levels[at + 1] - gain)
-    }
-  }
-
-  levels
 }

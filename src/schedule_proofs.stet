@@ -49,7 +49,7 @@ pub proof fn no_watering_can_wait(season: Season, equipment: Equipment, rival: [
 
   planned = plan(season, equipment)
   if does_as_well(rival, planned, season, from: i) {
-    rival_needs_reserve(season, equipment, planned, rival, i)
+    rival_needs_trigger_level(season, equipment, planned, rival, i)
   }
 }
 
@@ -87,66 +87,24 @@ spec fn does_as_well(rival: [Entry], planned: [Entry], season: Season, from: Int
 
 spec fn applied(entries: [Entry]) -> Int { entries.sum(entry => entry.irrigation.units) }
 
-// What day i has to end with, if each later day that's left open gets `daily_irrigation`.
-spec fn reserve(season: Season, i: Int, daily_irrigation: Water) -> Water {
-  claim if season.days.get(i) is some(day) { day.safe_level() <= result <= day.capacity }
-  decreases season.days.size - i
-
-  day = season.days.get(i) else return 0
-  needed = if season.days.get(i + 1) is some(next) {
-    irrigation = next.given_irrigation else daily_irrigation
-    reserve(season, i + 1, daily_irrigation) - next.net_gain() - irrigation
-  } else {
-    season.end_level
-  }
-
-  max(day.safe_level(), min(needed, day.capacity))
-}
-
-// What a watering on day i has to leave, to pass no trigger before the targets are cut off.
-spec fn lasting_level(season: Season, i: Int, daily_irrigation: Water) -> Water {
-  claim reserve(season, i, daily_irrigation) <= result <= reserve(season, i, 0)
-  decreases season.days.size - i
-
-  trigger = reserve(season, i, daily_irrigation)
-  day = season.days.get(i) else return trigger
-  next = season.days.get(i + 1) else return trigger
-  gain = next.net_gain() + (next.given_irrigation else 0)
-  if reserve(season, i + 1, 0) - gain > day.capacity { return trigger }
-  max(trigger, lasting_level(season, i + 1, daily_irrigation) - gain)
-}
-
-spec fn follows_reserves(entry: Entry, season: Season, i: Int, equipment: Equipment) -> Bool {
-  unwatered = entry.opening + entry.day.net_gain()
-  if entry.day.given_irrigation is some(given) {
-    entry.irrigation == given
-  } else if unwatered < reserve(season, i, equipment.top_setting()) {
-    down = equipment.round_down(reserve(season, i, 0) - unwatered)
-    up = equipment.round_up(lasting_level(season, i, equipment.top_setting()) - unwatered)
-    entry.irrigation == min(max(down, up), equipment.top_setting())
-  } else {
-    entry.irrigation == 0
-  }
-}
-
 spec fn is_plan(entries: [Entry], season: Season, equipment: Equipment) -> Bool {
   is_feasible(entries, season, equipment)
-    and every i in 0..entries.size { follows_reserves(entries[i], season, i, equipment) }
+    and every i in 0..entries.size { follows_levels(entries[i], season, i, equipment) }
 }
 
-// After each day, the plan either has its reserve, or has as much as any rival.
+// After each day, the plan is either at its trigger level or above, or has as much as any rival.
 proof fn keeps_up(season: Season, equipment: Equipment, planned: [Entry], rival: [Entry], i: Int) {
   require is_plan(planned, season, equipment), is_feasible(rival, season, equipment)
   require 0 <= i < season.days.size
-  claim planned[i].closing >= min(reserve(season, i, equipment.top_setting()), rival[i].closing)
+  claim planned[i].closing >= min(trigger_level(season, i, equipment), rival[i].closing)
   claim planned[i].shortfall() <= rival[i].shortfall()
 
   if i > 0 { keeps_up(season, equipment, planned, rival, i - 1) }
 }
 
-// A rival that fell below both the reserve and the plan would be shorter on some later day, or
-// further from the end moisture.
-proof fn rival_needs_reserve(
+// A rival that fell below both the trigger level and the plan would be shorter on some later day,
+// or further from the end moisture.
+proof fn rival_needs_trigger_level(
   season: Season,
   equipment: Equipment,
   planned: [Entry],
@@ -155,17 +113,17 @@ proof fn rival_needs_reserve(
 ) {
   require is_plan(planned, season, equipment), is_feasible(rival, season, equipment)
   require does_as_well(rival, planned, season, from: i), 0 <= i < season.days.size
-  claim rival[i].closing >= min(reserve(season, i, equipment.top_setting()), planned[i].closing)
+  claim rival[i].closing >= min(trigger_level(season, i, equipment), planned[i].closing)
   decreases season.days.size - i
 
   if i + 1 < season.days.size {
-    rival_needs_reserve(season, equipment, planned, rival, i + 1)
+    rival_needs_trigger_level(season, equipment, planned, rival, i + 1)
   }
 }
 
 // The part of what day i leaves in the tank that the crop or the end moisture will need.
 spec fn useful_stock(entry: Entry, season: Season, i: Int) -> Int {
-  min(entry.closing, reserve(season, i, 0)).units
+  min(entry.closing, target_level(season, i)).units
 }
 
 // If the plan has applied more than a rival so far, the difference is still in the tank, and
@@ -182,15 +140,15 @@ proof fn spends_no_more(
 
   spec extra = applied(planned[..i + 1]) - applied(rival[..i + 1])
   spec rival_stock = useful_stock(rival[i], season, i)
-  spec lasting = lasting_level(season, i, equipment.top_setting()).units
+  spec lasting = lasting_level(season, i, equipment).units
   claim extra <= useful_stock(planned[i], season, i) - rival_stock
-    or (planned[i].closing >= reserve(season, i, 0)
+    or (planned[i].closing >= target_level(season, i)
       and extra - equipment.step.units < lasting - rival_stock)
 
   if i > 0 {
     spends_no_more(season, equipment, planned, rival, i - 1)
     differ_by_steps(season, equipment, planned, rival, i)
-    rival_needs_reserve(season, equipment, planned, rival, i - 1)
+    rival_needs_trigger_level(season, equipment, planned, rival, i - 1)
   }
 }
 
@@ -203,15 +161,15 @@ proof fn differ_by_steps(season: Season, equipment: Equipment, a: [Entry], b: [E
   if days > 0 { differ_by_steps(season, equipment, a, b, days - 1) }
 }
 
-// A watering that comes within a step of its target lasts, with no other, until the tank is within
-// a step of full.
+// A watering that comes within a step of its target level lasts, with no other, until the tank is
+// within a step of full.
 proof fn coasts(season: Season, equipment: Equipment, planned: [Entry], i: Int, later: Int) {
   require is_plan(planned, season, equipment), 0 <= i <= later < season.days.size
   require is_scheduled(planned[i]),
     planned[i].irrigation + equipment.step <= equipment.max_irrigation
   require always_has_room(planned, equipment.step, i, later)
-  claim planned[later].closing + equipment.step > reserve(season, later, 0)
-  claim planned[later].closing >= lasting_level(season, later, equipment.top_setting())
+  claim planned[later].closing + equipment.step > target_level(season, later)
+  claim planned[later].closing >= lasting_level(season, later, equipment)
   claim if later > i { not is_scheduled(planned[later]) }
 
   if later > i { coasts(season, equipment, planned, i, later - 1) }

@@ -10,10 +10,11 @@ pub proof fn rounds_to_a_neighbor(season: Season, equipment: Equipment, i: Int) 
   claim refill - equipment.step.units < entry.irrigation.units < refill + equipment.step.units
 }
 
-// With a step of 0.01 mm, each day gets what the rule without steps gives it.
-pub proof fn finest_step_changes_nothing(season: Season, equipment: Equipment, i: Int) {
+// With a step of 0.01 mm, neither the daily limit nor any watering is rounded.
+pub proof fn finest_step_rounds_nothing(season: Season, equipment: Equipment, i: Int) {
   require equipment.step == 0.01, 0 <= i < season.days.size
-  claim follows_exact_rule(plan(season, equipment)[i], season, i, equipment.max_irrigation)
+  claim equipment.top_setting() == equipment.max_irrigation
+  claim is_unrounded(plan(season, equipment)[i], season, i, equipment)
 }
 
 // If one watering can see out the season, it isn't split in two. Say that a rival begins day i with
@@ -35,17 +36,18 @@ pub proof fn last_watering_is_not_split(
   sees_out(season, equipment, plan(season, equipment), rival, i, later)
 }
 
-// The hundredths of a millimeter that would reach day i's target, or the equipment's limit.
+// The hundredths of a millimeter that would reach day i's target level, or the equipment's limit.
 spec fn exact_refill(entry: Entry, season: Season, i: Int, max_irrigation: Water) -> Int {
-  min(reserve(season, i, 0) - entry.opening - entry.day.net_gain(), max_irrigation).units
+  min(target_level(season, i) - entry.opening - entry.day.net_gain(), max_irrigation).units
 }
 
-// How each day was decided before there were steps.
-spec fn follows_exact_rule(entry: Entry, season: Season, i: Int, max_irrigation: Water) -> Bool {
+// Whether an open day gets its exact refill if it would end below its trigger level, and otherwise
+// nothing.
+spec fn is_unrounded(entry: Entry, season: Season, i: Int, equipment: Equipment) -> Bool {
   if entry.day.given_irrigation is some(given) {
     entry.irrigation == given
-  } else if entry.opening + entry.day.net_gain() < reserve(season, i, max_irrigation) {
-    entry.irrigation.units == exact_refill(entry, season, i, max_irrigation)
+  } else if entry.opening + entry.day.net_gain() < trigger_level(season, i, equipment) {
+    entry.irrigation.units == exact_refill(entry, season, i, equipment.max_irrigation)
   } else {
     entry.irrigation == 0
   }
@@ -55,7 +57,7 @@ spec fn chooses_none_after(entries: [Entry], day: Int) -> Bool {
   every i in max(day + 1, 0)..entries.size { not is_scheduled(entries[i]) }
 }
 
-// From day i on, the plan has either its target or as much as the rival, so it needs no more.
+// From day i on, the plan has either its target level or as much as the rival, so it needs no more.
 proof fn sees_out(
   season: Season,
   equipment: Equipment,
@@ -68,19 +70,19 @@ proof fn sees_out(
   require 0 <= i <= later < season.days.size, is_scheduled(planned[i])
   require rival[i].opening <= planned[i].opening, chooses_none_after(rival, i)
   require does_as_well(rival, planned, season, from: i)
-  claim planned[later].closing >= min(reserve(season, later, 0), rival[later].closing)
+  claim planned[later].closing >= min(target_level(season, later), rival[later].closing)
   claim if later > i { not is_scheduled(planned[later]) }
 
   if later > i {
     sees_out(season, equipment, planned, rival, i, later - 1)
-    rival_needs_reserve(season, equipment, planned, rival, later)
-  } else if planned[i].closing >= reserve(season, i, equipment.top_setting()) {
+    rival_needs_trigger_level(season, equipment, planned, rival, later)
+  } else if planned[i].closing >= trigger_level(season, i, equipment) {
     only_target_lasts(season, equipment, planned, rival, i)
   }
 }
 
-// If a rival can coast from day i to the end, a full tank doesn't cut off that day's target. So
-// nothing less than the target lasts, and the plan rounds up to it.
+// If a rival can get from day i to the end with no more watering, one tankful can see out the
+// season. The lasting level is then the target level, so the plan rounds up to it.
 proof fn only_target_lasts(
   season: Season,
   equipment: Equipment,
@@ -91,13 +93,13 @@ proof fn only_target_lasts(
   require is_plan(planned, season, equipment), is_feasible(rival, season, equipment)
   require 0 <= i < season.days.size, chooses_none_after(rival, i)
   require does_as_well(rival, planned, season, from: i)
-  require planned[i].closing >= reserve(season, i, equipment.top_setting())
-  claim rival[i].closing >= reserve(season, i, 0)
-  claim lasting_level(season, i, equipment.top_setting()) == reserve(season, i, 0)
+  require planned[i].closing >= trigger_level(season, i, equipment)
+  claim rival[i].closing >= target_level(season, i)
+  claim lasting_level(season, i, equipment) == target_level(season, i)
   decreases season.days.size - i
 
-  rival_needs_reserve(season, equipment, planned, rival, i)
-  if reserve(season, i, equipment.top_setting()) < reserve(season, i, 0) {
+  rival_needs_trigger_level(season, equipment, planned, rival, i)
+  if trigger_level(season, i, equipment) < target_level(season, i) {
     only_target_lasts(season, equipment, planned, rival, i + 1)
   }
 }

@@ -1,4 +1,11 @@
 // Reads the grower's two CSV files. Columns are found by name, and any others are ignored.
+//
+// Spaces around a cell are ignored, and that takes three steps:
+// - `trim_outside_quotes` runs before the CSV reader, which would refuse a space beside a quote,
+//   and take a line of spaces for a row.
+// - Spaces inside quotes are left until the reader has taken the quotes off. `read_header` then
+//   trims the names, before it looks for a missing or repeated one.
+// - The decoder's `trim_cells` does the same for the cells of each row.
 import csv
 import time
 import ./roots { Roots }
@@ -21,28 +28,34 @@ BadRow is Shown {
   fn text(self) -> Text { "{@reason}, on line {@line}" }
 }
 
-const trimmed = csv.RecordOptions { trim_cells: true }
+const roots_decoding = csv.RecordOptions { trim_cells: true }
 
-// Takes out the spaces around every line and cell, and keeps the line numbers. It leaves those
-// beside a comma in quotes, since one may be a carriage return, which `check_quotes` has to see.
-fn tidy(text: Str) -> Text {
-  var tidied = "", is_in_quotes = false
+// Which columns have to be there is decided when the header is read, and not by the decoder.
+const weather_decoding = csv.RecordOptions { trim_cells: true, allow_missing: [irrigation_column] }
+
+// Takes out the spaces at the ends of every line, and beside every comma that's outside quotes. It
+// keeps the line numbers. No CSV has been read yet, so it has to follow the quotes by itself.
+// What's beside a comma inside them may be a carriage return, which `check_quotes` has to see.
+fn trim_outside_quotes(text: Str) -> Text {
+  var trimmed = "", is_in_quotes = false
   for line in text.trim_prefix("\u{feff}").split('\n') {
     for i, piece in line.trim().split(',') {
-      if i > 0 { tidied.push(',') }
+      if i > 0 { trimmed.push(',') }
       rest = if is_in_quotes { piece } else { piece.trim_start() }
       if piece.count("\"") % 2 == 1 { is_in_quotes = not is_in_quotes }
-      tidied.add(if is_in_quotes { rest } else { rest.trim_end() })
+      trimmed.add(if is_in_quotes { rest } else { rest.trim_end() })
     }
 
-    tidied.push('\n')
+    trimmed.push('\n')
   }
 
-  tidied
+  trimmed
 }
 
 // An empty file needs no header, and has no rows.
 fn read_header(text: Str, columns: [Text]) -> csv.Reader {
+  from text
+
   var reader = csv.named_reader(text, ',')
   check_quotes(reader.names, reader.line)
   reader.rename_columns(name => name.trim())
@@ -50,6 +63,21 @@ fn read_header(text: Str, columns: [Text]) -> csv.Reader {
   missing = columns.first_where(column => not reader.names.has(column))
   if missing is some(column) and not reader.names.is_empty() {
     reason = "expected a header such as {columns.join(",")}, but found no {column} column"
+    fail BadRow { line: reader.line, reason }
+  }
+
+  reader
+}
+
+// The irrigation column and --today go together, and each is refused without the other.
+fn read_weather_header(text: Str, has_today: Bool) -> csv.Reader {
+  columns = csv.column_names<WeatherRow>()
+  if has_today { return read_header(text, columns) }
+
+  reader = read_header(text, columns.filter(column => column != irrigation_column))
+  if reader.names.has(irrigation_column) {
+    reason = "the {irrigation_column} column needs --today"
+      + " (to plan the whole season, give the weather's first day)"
     fail BadRow { line: reader.line, reason }
   }
 
@@ -93,10 +121,10 @@ pub fn parse_roots(text: Str) -> Roots {
       and depth == row.root_depth_mm
   }
 
-  tidied = tidy(text)
-  var parsed = Roots(), reader = read_header(tidied, csv.column_names<RootsRow>())
+  trimmed = trim_outside_quotes(text)
+  var parsed = Roots(), reader = read_header(trimmed, csv.column_names<RootsRow>())
   while next_row(edit reader) {
-    row = reader.decode<RootsRow>(trimmed)
+    row = reader.decode<RootsRow>(roots_decoding)
     parsed.add(row.date, row.root_depth_mm) catch problem {
       fail BadRow { line: reader.line, reason: problem.message }
     }
@@ -105,8 +133,7 @@ pub fn parse_roots(text: Str) -> Roots {
   parsed
 }
 
-// The irrigation column and `has_today` go together, and each is refused without the other.
-pub fn parse_weather(text: Str, has_today: Bool = false) -> Weather {
+pub fn parse_weather(text: Str, has_today: Bool) -> Weather {
   // Each row is decoded, and becomes one reading, in order.
   claim if succeeds { has_read_all(result.readings.size) }
   claim if succeeds {
@@ -127,19 +154,10 @@ pub fn parse_weather(text: Str, has_today: Bool = false) -> Weather {
     has_today or not reader.names.has("irrigation_mm")
   }
 
-  tidied = tidy(text)
-  required =
-    csv.column_names<WeatherRow>().filter(column => has_today or column != irrigation_column)
-  options = csv.RecordOptions { ..trimmed, allow_missing: [irrigation_column] }
-  var parsed = Weather(), reader = read_header(tidied, required)
-  if not has_today and reader.names.has(irrigation_column) {
-    reason = "the {irrigation_column} column needs --today"
-      + " (to plan the whole season, give the weather's first day)"
-    fail BadRow { line: reader.line, reason }
-  }
-
+  trimmed = trim_outside_quotes(text)
+  var parsed = Weather(), reader = read_weather_header(trimmed, has_today)
   while next_row(edit reader) {
-    row = reader.decode<WeatherRow>(options)
+    row = reader.decode<WeatherRow>(weather_decoding)
     reading = Reading {
       date: row.date,
       rain: row.rain_mm,

@@ -10,7 +10,7 @@ fn roots_error(rows: Str, header: Str = "date,root_depth_mm") -> Text {
 
 test "reads a spreadsheet's export, with its columns in any order" {
   text = "\u{feff}use_mm, note, date, rain_mm\r\n4.250,\"hot, dry\", 2028-02-28, 0\r\n\r\n3,,2028-02-29,1.5"
-  readings = parse_weather(text).readings
+  readings = parse_weather(text, has_today: false).readings
   expect readings.map(day => "{day.date} {day.rain} {day.demand}")
     == ["2028-02-28 0.00 4.25", "2028-02-29 1.50 3.00"]
 }
@@ -83,9 +83,16 @@ test "a line of spaces is blank, and still counts as a line" {
 test "spaces around a quoted cell are ignored" {
   text =
     "date, \"rain_mm\", use_mm, note\n2027-05-01, \"1.5\" , 2, \"hot\n \ndry\"\n2027-05-02, 0, 3,"
-  expect parse_weather(text).readings.map(day => "{day.date} {day.rain} {day.demand}")
+  expect parse_weather(text, has_today: false).readings
+      .map(day => "{day.date} {day.rain} {day.demand}")
     == ["2027-05-01 1.50 2.00", "2027-05-02 0.00 3.00"]
   expect roots_error(" \"2027-05-01\" , \"200\"") == "accepted"
+}
+
+test "spaces inside quotes are ignored too, around a name or a value" {
+  text = "\" date \",rain_mm,use_mm,root_depth_mm\n\" 2027-05-01 \",\" 1.5\",\"2\t\",\" 200 \""
+  expect weather_outcome(text) == :accepted(["2027-05-01 1.50 2.00"])
+  expect roots_outcome(text) == :accepted(["2027-05-01 200"])
 }
 
 test "spaces are no part of a column's name" {
@@ -200,7 +207,7 @@ fn roots_outcome(text: Str) -> Outcome {
 }
 
 fn weather_outcome(text: Str) -> Outcome {
-  parsed = parse_weather(text) catch e { return :refused("{e}") }
+  parsed = parse_weather(text, has_today: false) catch e { return :refused("{e}") }
   :accepted(parsed.readings.map(day => "{day.date} {day.rain} {day.demand}"))
 }
 

@@ -196,7 +196,8 @@ fn main() -> u8 {
       result == 3
     } else {
       io.printed() == expected.bytes
-        and result == if entries[season.today..].any(entry => is_short(entry)) { 1 } else { 0 }
+        and result
+          == if entries[season.first_planned..].any(entry => is_short(entry)) { 1 } else { 0 }
     }
   }
 
@@ -204,7 +205,7 @@ fn main() -> u8 {
   // the schedule chooses is a whole number of their steps.
   claim every load_season(options) returned season {
     every i, entry in schedule.plan(season, options.equipment()) {
-      (i < season.today or entry.irrigation <= options.max_irrigation)
+      (i < season.first_planned or entry.irrigation <= options.max_irrigation)
         and (season.days[i].given_irrigation is not none
           or entry.irrigation.units % options.irrigation_step.units == 0)
     }
@@ -223,6 +224,6 @@ fn main() -> u8 {
     report.summary(season, entries, Balance(season, entries))
   }
 
-  falls_short = entries[season.today..].any(entry => entry.falls_short())
+  falls_short = entries[season.first_planned..].any(entry => entry.falls_short())
   print(output, if falls_short { :fell_short } else { :kept_up })
 }

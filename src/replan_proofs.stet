@@ -15,8 +15,8 @@ pub proof fn replanning_changes_nothing(
 ) {
   require follows_figures(season, soil, roots), follows_weather(season, weather)
   require follows_figures(rerun, soil, roots), follows_weather(rerun, recorded)
-  require season.today <= rerun.today, 0 <= i < season.days.size
-  require is_record_of(recorded, weather, plan(season, equipment), rerun.today)
+  require season.first_planned <= rerun.first_planned, 0 <= i < season.days.size
+  require is_record_of(recorded, weather, plan(season, equipment), rerun.first_planned)
   claim has_same_figures(plan(rerun, equipment)[i], plan(season, equipment)[i])
 
   planned = plan(season, equipment)
@@ -27,13 +27,18 @@ pub proof fn replanning_changes_nothing(
   retraces(season, rerun, equipment, planned, plan(rerun, equipment), i)
 }
 
-// Whether `recorded` is `weather`, with what was planned written in for the days before `today`.
-// A day with no watering may have 0 or an empty cell.
-spec fn is_record_of(recorded: Weather, weather: Weather, planned: [Entry], today: Int) -> Bool {
+// Whether `recorded` is `weather`, with what was planned written in for the days before
+// `first_planned`. A day with no watering may have 0 or an empty cell.
+spec fn is_record_of(
+  recorded: Weather,
+  weather: Weather,
+  planned: [Entry],
+  first_planned: Int,
+) -> Bool {
   recorded.readings.size == weather.readings.size
     and planned.size == weather.readings.size
     and every i, reading in recorded.readings {
-      if i < today {
+      if i < first_planned {
         reading == Reading { ..weather.readings[i], irrigation: reading.irrigation }
           and (reading.irrigation else 0) == planned[i].irrigation
       } else {
@@ -65,7 +70,11 @@ spec fn is_rerun(rerun: Season, season: Season, planned: [Entry]) -> Bool {
     and every i, day in rerun.days {
       is_same_day(day, season.days[i])
         and day.given_irrigation
-          == if i < rerun.today { planned[i].irrigation } else { season.days[i].given_irrigation }
+          == if i < rerun.first_planned {
+            planned[i].irrigation
+          } else {
+            season.days[i].given_irrigation
+          }
     }
 }
 
@@ -87,7 +96,7 @@ proof fn retraces(
     retraces(season, rerun, equipment, planned, replanned, i - 1)
   }
 
-  if i >= rerun.today { levels_only_look_ahead(season, rerun, planned, i, equipment) }
+  if i >= rerun.first_planned { levels_only_look_ahead(season, rerun, planned, i, equipment) }
 }
 
 // The prover finds this by itself, but it's the reason: no level depends on an earlier day.
@@ -98,7 +107,7 @@ proof fn levels_only_look_ahead(
   i: Int,
   equipment: Equipment,
 ) {
-  require is_rerun(rerun, season, planned), rerun.today <= i < season.days.size
+  require is_rerun(rerun, season, planned), rerun.first_planned <= i < season.days.size
   claim trigger_level(rerun, i, equipment) == trigger_level(season, i, equipment)
   claim target_level(rerun, i) == target_level(season, i)
   claim lasting_level(rerun, i, equipment) == lasting_level(season, i, equipment)

@@ -10,11 +10,11 @@ import ./water { Millimeters }
 data Row { label: Text, amount: Millimeters }
 
 pub fn summary(season: Season, entries: [Entry], total: Balance) -> Text {
-  require season.today < entries.size
+  require season.first_planned < entries.size
 
   // The headline counts the days from today on, and each list is left out only if it has none.
-  spec before = entries[..season.today]
-  spec onward = entries[season.today..]
+  spec before = entries[..season.first_planned]
+  spec onward = entries[season.first_planned..]
   spec watered_days = onward.count(entry => entry.irrigation > 0)
   spec short_days = onward.count(entry => is_short(entry))
   claim result.bytes
@@ -31,8 +31,8 @@ pub fn summary(season: Season, entries: [Entry], total: Balance) -> Text {
       )
       + after_gap(section("Water balance", "mm", balance_rows(total)), true)
 
-  record = entries[..season.today]
-  planned = entries[season.today..]
+  record = entries[..season.first_planned]
+  planned = entries[season.first_planned..]
   waterings = watering_rows(planned)
   shortfalls = shortfall_rows(planned)
   var text = headline(planned, waterings.size, shortfalls.size, season.end_miss(total.closing))

@@ -9,8 +9,8 @@ import ./weather { Weather }
 pub data Season {
   opening: Water,
   days: List<Day>,
-  today: Size = 0,       // the position of the first day that can be planned, after the record
-  end_level: Water = 0,  // what the last day should end with, if that can be done
+  first_planned: Size = 0,  // today's position in `days`, after those of the record
+  end_level: Water = 0,     // what the last day should end with, if that can be done
 }
 
 pub type Problem = no_weather | no_root_depth(time.Date) | no_such_day(time.Date)
@@ -44,7 +44,11 @@ pub spec fn follows_weather(season: Season, weather: Weather) -> Bool {
       and day.rain == reading.rain
       and day.demand == reading.demand
       and day.given_irrigation
-        == if i < season.today and reading.irrigation is none { 0 } else { reading.irrigation }
+        == if i < season.first_planned and reading.irrigation is none {
+          0
+        } else {
+          reading.irrigation
+        }
   }
 }
 
@@ -57,11 +61,11 @@ pub fn Season.new(soil: Soil, roots: Roots, weather: Weather, today: time.Date? 
       and (today is none or weather.readings.any(other => other.date == today)))
 
   claim if succeeds {
-    result.today < result.days.size
+    result.first_planned < result.days.size
       and if today is some(date) {
-        result.days[result.today].date == date
+        result.days[result.first_planned].date == date
       } else {
-        result.today == 0
+        result.first_planned == 0
       }
   }
 
@@ -70,9 +74,11 @@ pub fn Season.new(soil: Soil, roots: Roots, weather: Weather, today: time.Date? 
 
   first = weather.readings.first() else fail Problem.no_weather
   start_depth = roots.depth_on(first.date) else fail Problem.no_root_depth(first.date)
-  first_planned = today else first.date
-  past_days = weather.readings.find_where(reading => reading.date == first_planned)
-    else fail Problem.no_such_day(first_planned)
+  first_planned = if today is some(date) {
+    weather.readings.find_where(reading => reading.date == date) else fail Problem.no_such_day(date)
+  } else {
+    0
+  }
 
   var days = List<Day>(), reached = start_depth
   for at, reading in weather.readings {
@@ -85,6 +91,7 @@ pub fn Season.new(soil: Soil, roots: Roots, weather: Weather, today: time.Date? 
 
     depth = roots.depth_on(reading.date) else panic("an earlier day had a root depth")
     capacity = soil.capacity(depth)
+    is_past = at < first_planned
     days.push(Day {
       date: reading.date,
       capacity,
@@ -92,7 +99,7 @@ pub fn Season.new(soil: Soil, roots: Roots, weather: Weather, today: time.Date? 
       new_soil_water: soil.water_between(reached, depth),
       rain: reading.rain,
       demand: reading.demand,
-      given_irrigation: if at < past_days { reading.irrigation else 0 } else { reading.irrigation },
+      given_irrigation: if is_past { reading.irrigation else 0 } else { reading.irrigation },
     })
 
     reached = depth
@@ -101,7 +108,7 @@ pub fn Season.new(soil: Soil, roots: Roots, weather: Weather, today: time.Date? 
   Season {
     opening: share(soil.capacity(start_depth), soil.start_moisture),
     days,
-    today: past_days,
+    first_planned,
     end_level: share(soil.capacity(reached), soil.end_moisture),
   }
 }
@@ -114,17 +121,17 @@ pub fn Season.end_miss(self, closing: Water) -> Water {
 }
 
 pub spec fn Season.can_apply_bookings(self, max_irrigation: Water) -> Bool {
-  every i in @today..@days.size {
+  every i in @first_planned..@days.size {
     if @days[i].given_irrigation is some(amount) { amount <= max_irrigation }
   }
 }
 
 // Fails at the first booking that's more than the equipment can apply. The record may have more.
 pub fn Season.check_bookings(self, max_irrigation: Water) {
-  require @today <= @days.size
+  require @first_planned <= @days.size
   claim succeeds == @can_apply_bookings(max_irrigation)
 
-  for day in @days[@today..] {
+  for day in @days[@first_planned..] {
     if day.given_irrigation is some(amount) and amount > max_irrigation {
       fail Overbooked { date: day.date, amount }
     }

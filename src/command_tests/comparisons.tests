@@ -29,8 +29,8 @@ fn compare_with_model(soil: Soil, sample: Sample, run: Run) {
     expect amount == model_irrigation(soil, sample, run, irrigations[..i])
   }
 
-  today = run.today else 0
-  expect irrigations[today..].all(amount => amount <= run.limit)
+  first_planned = run.first_planned else 0
+  expect irrigations[first_planned..].all(amount => amount <= run.limit)
   for i, amount in irrigations {
     if run.given(i) is none { expect amount % (run.step else 1) == 0 }
   }
@@ -43,8 +43,8 @@ fn compare_with_model(soil: Soil, sample: Sample, run: Run) {
 
   summary = run_command(line)
   expect summary.stdout.lines().map(text => text.words().list().join(" "))
-    == model_summary(soil, sample, rows, today)
-  expect summary.exit_code == if shortfalls[today..].sum() == 0 { 0 } else { 1 }
+    == model_summary(soil, sample, rows, first_planned)
+  expect summary.exit_code == if shortfalls[first_planned..].sum() == 0 { 0 } else { 1 }
   expect daily.exit_code == summary.exit_code
 }
 
@@ -60,9 +60,9 @@ test "a replan's ledger and report agree with the model" (
   soil: Soil,
   sample: Sample,
   limit: Hundredths,
-  today: Position?,
+  first_planned: Position?,
 ) with scenarios {
-  run = replan_of(sample, limit, (today else 0) % sample.days.size)
+  run = replan_of(sample, limit, (first_planned else 0) % sample.days.size)
   with_tool(() => compare_with_model(soil, sample, run))
 }
 
@@ -70,11 +70,12 @@ test "every replan is refused without --today" (
   soil: Soil,
   sample: Sample,
   limit: Hundredths,
-  today: Position?,
+  first_planned: Position?,
 ) with scenarios {
-  run = replan_of(sample, limit, (today else 0) % sample.days.size)
+  run = replan_of(sample, limit, (first_planned else 0) % sample.days.size)
   with_tool(() => {
-    expect run_command(prepare(soil, sample, Run { ..run, today: none })) == no_today_refusal()
+    expect run_command(prepare(soil, sample, Run { ..run, first_planned: none }))
+      == no_today_refusal()
   })
 }
 
@@ -84,10 +85,10 @@ test "the ledger and report for whole steps agree with the model" (
   step: StepSize,
   steps: StepCount,
   spare: Hundredths,
-  today: Position?,
+  first_planned: Position?,
 ) with scenarios {
   limit = steps * step + spare % step
-  run = if today is some(day) {
+  run = if first_planned is some(day) {
     replan_of(sample, limit, day % sample.days.size)
   } else {
     Run { limit }
@@ -116,12 +117,12 @@ test "following the plan, recording it and moving today on changes no day's figu
   days_later: Position,
   writes_zeros: Bool,
 ) with scenarios {
-  today = start % sample.days.size
-  later = today + days_later % (sample.days.size - today)
-  run = Run { ..replan_of(sample, limit, today), step }
+  first_planned = start % sample.days.size
+  later = first_planned + days_later % (sample.days.size - first_planned)
+  run = Run { ..replan_of(sample, limit, first_planned), step }
   with_tool(() => {
     planned = run_command("{prepare(soil, sample, run)} --daily")
-    var rerun = Run { ..run, today: later }
+    var rerun = Run { ..run, first_planned: later }
     for i, amount in column_of(ledger_numbers(planned), :irrigation)[..later] {
       rerun.cells[i] = if amount > 0 or writes_zeros { amount } else { none }
     }

@@ -122,11 +122,16 @@ fn nonzero_days(sample: Sample, amounts: [Int], from: Int, to: Int) -> List<Text
 }
 
 // The lines of the whole report, with single spaces.
-pub fn model_summary(soil: Soil, sample: Sample, rows: [List<Int>], today: Int) -> List<Text> {
-  waterings = nonzero_days(sample, column_of(rows, :irrigation), today, rows.size)
-  shortfalls = nonzero_days(sample, column_of(rows, :short), today, rows.size)
-  past_waterings = nonzero_days(sample, column_of(rows, :irrigation), 0, today)
-  past_shortfalls = nonzero_days(sample, column_of(rows, :short), 0, today)
+pub fn model_summary(
+  soil: Soil,
+  sample: Sample,
+  rows: [List<Int>],
+  first_planned: Int,
+) -> List<Text> {
+  waterings = nonzero_days(sample, column_of(rows, :irrigation), first_planned, rows.size)
+  shortfalls = nonzero_days(sample, column_of(rows, :short), first_planned, rows.size)
+  past_waterings = nonzero_days(sample, column_of(rows, :irrigation), 0, first_planned)
+  past_shortfalls = nonzero_days(sample, column_of(rows, :short), 0, first_planned)
   watering = match waterings.size {
     0 => "no irrigation"
     1 => "irrigate on 1 day"
@@ -140,7 +145,7 @@ pub fn model_summary(soil: Soil, sample: Sample, rows: [List<Int>], today: Int) 
   }
 
   var lines: List<Text> = [
-    "{sample.date(today)} to {sample.date(rows.size - 1)}: {watering}.",
+    "{sample.date(first_planned)} to {sample.date(rows.size - 1)}: {watering}.",
     verdict,
   ]
   miss = model_end_miss(soil, rows)

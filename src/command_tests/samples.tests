@@ -52,7 +52,7 @@ fn Sample.root_points(self) -> List<(Int, Int)> {
 pub fn decimal(hundredths: Int) -> Text { "{hundredths / 100}.{(hundredths % 100).zero_pad(2)}" }
 
 // What the grower adds to a sample. With no `cells`, the weather has no irrigation column.
-pub data Run { limit: Int, step: Int? = none, cells: List<Int?> = [], today: Int? = none }
+pub data Run { limit: Int, step: Int? = none, cells: List<Int?> = [], first_planned: Int? = none }
 
 // Every amount that the equipment can be set to, in order.
 pub fn Run.settings(self) -> List<Int> {
@@ -66,17 +66,18 @@ pub fn Run.top(self) -> Int { @limit - @limit % (@step else 1) }
 // What a day gets, if that isn't up to the schedule.
 pub fn Run.given(self, day: Int) -> Int? {
   cell = if @cells.is_empty() { none } else { @cells[day] }
-  if day < (@today else 0) { cell else 0 } else { cell }
+  if day < (@first_planned else 0) { cell else 0 } else { cell }
 }
 
 // The sample's irrigation is the record before today, and after that is cut to what can be booked.
-pub fn replan_of(sample: Sample, limit: Int, today: Int) -> Run {
+pub fn replan_of(sample: Sample, limit: Int, first_planned: Int) -> Run {
   var cells = List<Int?>()
   for i, day in sample.days {
-    cells.push(day.irrigation.map(amount => if i < today { amount } else { min(amount, limit) }))
+    is_past = i < first_planned
+    cells.push(day.irrigation.map(amount => if is_past { amount } else { min(amount, limit) }))
   }
 
-  Run { limit, cells, today }
+  Run { limit, cells, first_planned }
 }
 
 // Writes the files, and returns the command line.
@@ -95,7 +96,7 @@ pub fn prepare(soil: Soil, sample: Sample, run: Run) -> Text {
 
   var options = "--max-irrigation {decimal(run.limit)}"
   if run.step is some(step) { options.add(" --irrigation-step {decimal(step)}") }
-  if run.today is some(day) { options.add(" --today {sample.date(day)}") }
+  if run.first_planned is some(day) { options.add(" --today {sample.date(day)}") }
   if soil.end_moisture > 0 { options.add(" --end-moisture {soil.end_moisture}") }
   Field { soil, roots_csv }.prepare(weather, options)
 }

@@ -165,10 +165,7 @@ pub fn parse_weather(text: Str, has_today: Bool) -> Weather {
       irrigation: row.irrigation_mm,
     }
 
-    parsed.add(reading) catch gap {
-      reason = "expected the day after {gap.previous}, but found {gap.found}"
-      fail BadRow { line: reader.line, reason }
-    }
+    parsed.add(reading) catch gap { fail BadRow { line: reader.line, reason: gap.message() } }
   }
 
   parsed

@@ -9,11 +9,13 @@ import ./balance { Balance }
 import ./equipment { Equipment, Step }
 import ./input
 import ./report
+import ./roots { Roots }
 import ./schedule
 import ./season { Season }
 import ./soil { MillimetersPerMeter, Percent, Soil }
 import ./tank { is_short }
 import ./water { Water }
+import ./weather { Weather }
 
 // Says when to irrigate and how much, and names the days that fall short even so.
 data Options {
@@ -49,6 +51,28 @@ fn Options.equipment(self) -> Equipment {
   Equipment { max_irrigation: @max_irrigation, step: @irrigation_step }
 }
 
+fn Options.soil(self) -> Soil {
+  claim result.holds == @soil_holds and result.allowable_depletion == @allowable_depletion
+  claim result.start_moisture == @start_moisture and result.deep_moisture == @deep_moisture
+  claim result.end_moisture == @end_moisture
+
+  Soil {
+    holds: @soil_holds,
+    start_moisture: @start_moisture,
+    deep_moisture: @deep_moisture,
+    allowable_depletion: @allowable_depletion,
+    end_moisture: @end_moisture,
+  }
+}
+
+// The file that the grower should look at.
+fn Options.file_with(self, problem: season.Problem) -> cli.File {
+  match problem {
+    :no_root_depth(_) => @roots
+    :no_weather | :no_such_day(_) | :overbooked(_, _) => @weather
+  }
+}
+
 table Exit    | code: u8 {
   kept_up     | 0
   gave_help   | 0
@@ -57,13 +81,40 @@ table Exit    | code: u8 {
   output_lost | 3
 }
 
+// A reason is worded by the module that finds the mistake. This one adds the file or the option.
 type BadInput { source: Text, reason: Text }
+
+fn bad_file(file: cli.File, reason: Str) -> BadInput { BadInput { source: file.text(), reason } }
 
 fn read_text(file: cli.File) -> Text {
   // It passes on all that was read, and only fails if the read does.
   claim if succeeds { io.read_text returned result } else { io.read_text failed _ }
 
-  io.read_text(file.path()) catch e { fail BadInput { source: file.text(), reason: "{e.reason}" } }
+  io.read_text(file.path()) catch e { fail bad_file(file, "{e.reason}") }
+}
+
+fn load_roots(file: cli.File) -> Roots {
+  claim if succeeds {
+    any read_text(path) returned text { path == file and input.parse_roots(text) returned result }
+  } else {
+    read_text failed _ or input.parse_roots failed _
+  }
+
+  text = read_text(file)
+  input.parse_roots(text) catch e { fail bad_file(file, "{e}") }
+}
+
+fn load_weather(file: cli.File, has_today: Bool) -> Weather {
+  claim if succeeds {
+    any read_text(path) returned text {
+      path == file and input.parse_weather(text, has_today) returned result
+    }
+  } else {
+    read_text failed _ or input.parse_weather failed _
+  }
+
+  text = read_text(file)
+  input.parse_weather(text, has_today) catch e { fail bad_file(file, "{e}") }
 }
 
 // The option is read as text, since cli's refusal of a date such as 2027-06-31 wouldn't name it.
@@ -85,17 +136,9 @@ fn load_season(options: Options) -> Season {
     any Season.new(soil, roots, weather, today) returned season {
       season == result
         and parse_today(options.today) returned today
-        and soil.holds == options.soil_holds
-        and soil.start_moisture == options.start_moisture
-        and soil.deep_moisture == options.deep_moisture
-        and soil.allowable_depletion == options.allowable_depletion
-        and soil.end_moisture == options.end_moisture
-        and any read_text(file) returned text {
-          file == options.roots and input.parse_roots(text) returned roots
-        }
-        and any read_text(file) returned text {
-          file == options.weather and input.parse_weather(text, today is not none) returned weather
-        }
+        and soil == options.soil()
+        and load_roots(options.roots) returned roots
+        and load_weather(options.weather, today is not none) returned weather
     }
   }
 
@@ -104,52 +147,22 @@ fn load_season(options: Options) -> Season {
   // It has no reasons of its own to refuse them.
   claim if fails {
     parse_today failed _
-      or read_text failed _
-      or input.parse_roots failed _
-      or input.parse_weather failed _
+      or load_roots failed _
+      or load_weather failed _
       or Season.new failed _
       or Season.check_bookings failed _
   }
 
   today = parse_today(options.today)
-  roots_text = read_text(options.roots)
-  roots = input.parse_roots(roots_text) catch e {
-    fail BadInput { source: options.roots.text(), reason: "{e}" }
+  roots = load_roots(options.roots)
+  weather = load_weather(options.weather, has_today: today is not none)
+  {
+    season = Season(options.soil(), roots, weather, today)
+    season.check_bookings(options.max_irrigation)
+    season
+  } catch problem {
+    fail bad_file(options.file_with(problem), problem.message())
   }
-
-  weather_text = read_text(options.weather)
-  weather = input.parse_weather(weather_text, has_today: today is not none) catch e {
-    fail BadInput { source: options.weather.text(), reason: "{e}" }
-  }
-
-  soil = Soil {
-    holds: options.soil_holds,
-    start_moisture: options.start_moisture,
-    deep_moisture: options.deep_moisture,
-    allowable_depletion: options.allowable_depletion,
-    end_moisture: options.end_moisture,
-  }
-
-  season = Season(soil, roots, weather, today) catch problem {
-    fail match problem {
-      :no_weather => BadInput { source: options.weather.text(), reason: "there are no days" }
-      :no_root_depth(date) => BadInput {
-        source: options.roots.text(),
-        reason: "there's no root depth on or before {date}, when the weather begins",
-      }
-      :no_such_day(date) => BadInput {
-        source: options.weather.text(),
-        reason: "--today is {date}, which isn't one of its dates",
-      }
-    }
-  }
-
-  season.check_bookings(options.max_irrigation) catch booking {
-    reason = "the {booking.amount} mm booked for {booking.date} is more than --max-irrigation"
-    fail BadInput { source: options.weather.text(), reason }
-  }
-
-  season
 }
 
 fn stop(exit: Exit, message: Str) -> u8 {

@@ -13,9 +13,20 @@ pub data Season {
   end_level: Water = 0,     // what the last day should end with, if that can be done
 }
 
-pub type Problem = no_weather | no_root_depth(time.Date) | no_such_day(time.Date)
+pub type Problem =
+  | no_weather
+  | no_root_depth(time.Date)
+  | no_such_day(time.Date)
+  | overbooked(time.Date, Water)
 
-pub data Overbooked { date: time.Date, amount: Water }
+pub fn Problem.message(self) -> Text {
+  match self {
+    :no_weather => "there are no days"
+    :no_root_depth(date) => "there's no root depth on or before {date}, when the weather begins"
+    :no_such_day(date) => "--today is {date}, which isn't one of its dates"
+    :overbooked(date, amount) => "the {amount} mm booked for {date} is more than --max-irrigation"
+  }
+}
 
 // Whether the opening store, the end level and each day's tank, are what the grower's figures say.
 pub spec fn follows_figures(season: Season, soil: Soil, roots: Roots) -> Bool {
@@ -133,7 +144,7 @@ pub fn Season.check_bookings(self, max_irrigation: Water) {
 
   for day in @days[@first_planned..] {
     if day.given_irrigation is some(amount) and amount > max_irrigation {
-      fail Overbooked { date: day.date, amount }
+      fail Problem.overbooked(day.date, amount)
     }
   }
 }

@@ -19,6 +19,8 @@ pub type Weather { pub readonly readings: List<Reading> }
 
 pub data NotNextDay { previous: time.Date, found: time.Date }
 
+pub fn NotNextDay.message(self) -> Text { "expected the day after {@previous}, but found {@found}" }
+
 pub fn Weather.new() -> Weather { Weather { readings: [] } }
 
 pub fn Weather.add(edit self, reading: Reading) {

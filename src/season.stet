@@ -1,7 +1,7 @@
 // The run of days that a schedule is made for.
 import time
 import ./roots { Roots, never_shrinks }
-import ./soil { Soil, is_close_to_layer, share }
+import ./soil { Soil, share }
 import ./tank { Day }
 import ./water { Water }
 import ./weather { Weather }
@@ -149,14 +149,16 @@ pub fn Season.check_bookings(self, max_irrigation: Water) {
   }
 }
 
-// The books only take from the soil what it had. By any day, all that it has brought is the deep
-// moisture of the layer that the roots have grown through, so rounding never builds up. With the
-// opening store, that's no more than the soil within their reach could hold.
+// The books only take from the soil what it had. By any day, it has brought just what one step
+// through the whole layer would have, so rounding never builds up. With the opening store, that's
+// no more than the soil within the roots' reach could hold.
 pub proof fn soil_gives_what_it_had(season: Season, soil: Soil, roots: Roots, i: Int) {
   require follows_figures(season, soil, roots), 0 <= i < season.days.size
   claim season.opening.units + found_by(season, i) <= season.days[i].capacity.units
   claim roots.depth_on(season.days[0].date) is some(top)
     and roots.depth_on(season.days[i].date) is some(bottom)
+    and top <= bottom
+    and found_by(season, i) == soil.water_between(top, bottom).units
     and is_close_to_layer(found_by(season, i), soil, bottom - top)
 
   days_add_up(season, soil, roots, i)
@@ -167,6 +169,13 @@ spec fn found_by(season: Season, i: Int) -> Int {
   season.days.first_items(i + 1).sum(day => day.new_soil_water.units)
 }
 
+// Whether that much water is less than 0.02 mm from what the layer holds with no rounding at all.
+// Millimeters times millimeters per meter times percent gives thousandths of a hundredth.
+spec fn is_close_to_layer(hundredths: Int, soil: Soil, thickness: Int) -> Bool {
+  (hundredths - 2) * 1000 < thickness * soil.holds * soil.deep_moisture < (hundredths + 2) * 1000
+}
+
+// The induction over days, which the prover needs apart from the products in `is_close_to_layer`.
 proof fn days_add_up(season: Season, soil: Soil, roots: Roots, i: Int) {
   require follows_figures(season, soil, roots), 0 <= i < season.days.size
   claim roots.depth_on(season.days[0].date) is some(top)

@@ -46,22 +46,3 @@ pub fn Soil.water_between(self, from: Depth, to: Depth) -> Water {
 
   share(@capacity(to), @deep_moisture) - share(@capacity(from), @deep_moisture)
 }
-
-// Roots find the same water whether they grow in one step or in several.
-pub proof fn layers_add_up(soil: Soil, top: Depth, middle: Depth, bottom: Depth) {
-  require top <= middle <= bottom
-  claim soil.water_between(top, middle) + soil.water_between(middle, bottom)
-    == soil.water_between(top, bottom)
-}
-
-// However far the roots grow, what they find is less than 0.02 mm from what the grower's figures
-// give with no rounding at all.
-pub proof fn finds_what_is_there(soil: Soil, from: Depth, to: Depth) {
-  require from <= to
-  claim is_close_to_layer(soil.water_between(from, to).units, soil, to - from)
-}
-
-// Millimeters times millimeters per meter times percent gives thousandths of a hundredth.
-pub spec fn is_close_to_layer(hundredths: Int, soil: Soil, thickness: Int) -> Bool {
-  (hundredths - 2) * 1000 < thickness * soil.holds * soil.deep_moisture < (hundredths + 2) * 1000
-}

@@ -54,14 +54,12 @@ fn Options.equipment(self) -> Equipment {
 fn Options.soil(self) -> Soil {
   claim result.holds == @soil_holds and result.allowable_depletion == @allowable_depletion
   claim result.start_moisture == @start_moisture and result.deep_moisture == @deep_moisture
-  claim result.end_moisture == @end_moisture
 
   Soil {
     holds: @soil_holds,
     start_moisture: @start_moisture,
     deep_moisture: @deep_moisture,
     allowable_depletion: @allowable_depletion,
-    end_moisture: @end_moisture,
   }
 }
 
@@ -133,10 +131,11 @@ fn parse_today(option: Text?) -> time.Date? {
 fn load_season(options: Options) -> Season {
   // The season is made from both files, and from the figures that the options give.
   claim if succeeds {
-    any Season.new(soil, roots, weather, today) returned season {
+    any Season.new(soil, roots, weather, today, end_moisture) returned season {
       season == result
         and parse_today(options.today) returned today
         and soil == options.soil()
+        and end_moisture == options.end_moisture
         and load_roots(options.roots) returned roots
         and load_weather(options.weather, today is not none) returned weather
     }
@@ -157,7 +156,7 @@ fn load_season(options: Options) -> Season {
   roots = load_roots(options.roots)
   weather = load_weather(options.weather, has_today: today is not none)
   {
-    season = Season(options.soil(), roots, weather, today)
+    season = Season(options.soil(), roots, weather, today, options.end_moisture)
     season.check_bookings(options.max_irrigation)
     season
   } catch problem {

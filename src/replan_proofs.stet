@@ -7,6 +7,7 @@ pub proof fn replanning_changes_nothing(
   soil: Soil,
   roots: Roots,
   equipment: Equipment,
+  end_moisture: Percent,
   weather: Weather,
   season: Season,
   recorded: Weather,
@@ -15,6 +16,7 @@ pub proof fn replanning_changes_nothing(
 ) {
   require follows_figures(season, soil, roots), follows_weather(season, weather)
   require follows_figures(rerun, soil, roots), follows_weather(rerun, recorded)
+  require aims_for(season, end_moisture), aims_for(rerun, end_moisture)
   require season.first_planned <= rerun.first_planned, 0 <= i < season.days.size
   require is_record_of(recorded, weather, plan(season, equipment), rerun.first_planned)
   claim has_same_figures(plan(rerun, equipment)[i], plan(season, equipment)[i])

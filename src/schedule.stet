@@ -6,8 +6,8 @@ import ./levels {
   lasting_level, lasting_levels, target_level, target_levels, trigger_level, trigger_levels,
 }
 import ./roots { Roots }
-import ./season { Season, follows_figures, follows_weather }
-import ./soil { Soil }
+import ./season { Season, aims_for, follows_figures, follows_weather }
+import ./soil { Percent, Soil }
 import ./tank { Day, Entry }
 import ./water { Water }
 import ./weather { Reading, Weather }

@@ -1,7 +1,7 @@
 // The run of days that a schedule is made for.
 import time
 import ./roots { Roots, never_shrinks }
-import ./soil { Soil, share }
+import ./soil { Percent, Soil, share }
 import ./tank { Day }
 import ./water { Water }
 import ./weather { Weather }
@@ -28,11 +28,10 @@ pub fn Problem.message(self) -> Text {
   }
 }
 
-// Whether the opening store, the end level and each day's tank, are what the grower's figures say.
+// Whether the opening store and each day's tank are what the grower's figures say.
 pub spec fn follows_figures(season: Season, soil: Soil, roots: Roots) -> Bool {
   season.days.size > 0
     and season.opening == share(season.days[0].capacity, soil.start_moisture)
-    and season.end_level == share(season.days[season.days.size - 1].capacity, soil.end_moisture)
     and every i in 0..season.days.size { tank_follows_figures(season.days, i, soil, roots) }
 }
 
@@ -45,6 +44,11 @@ spec fn tank_follows_figures(days: [Day], i: Int, soil: Soil, roots: Roots) -> B
     and day.allowable_depletion == share(day.capacity, soil.allowable_depletion)
     and yesterday <= depth
     and day.new_soil_water == soil.water_between(yesterday, depth)
+}
+
+// Whether the end level is that share of the last day's capacity.
+pub spec fn aims_for(season: Season, end_moisture: Percent) -> Bool {
+  season.days.last() is some(day) and season.end_level == share(day.capacity, end_moisture)
 }
 
 // Whether each day's weather is as it was given. In the record, an empty cell means no water.
@@ -64,7 +68,13 @@ pub spec fn follows_weather(season: Season, weather: Weather) -> Bool {
 }
 
 // The season is as long as the weather. Without `today`, all of it can still be planned.
-pub fn Season.new(soil: Soil, roots: Roots, weather: Weather, today: time.Date? = none) -> Season {
+pub fn Season.new(
+  soil: Soil,
+  roots: Roots,
+  weather: Weather,
+  today: time.Date? = none,
+  end_moisture: Percent = 0,
+) -> Season {
   claim never panics
   claim succeeds
     == (weather.readings.first() is some(reading)
@@ -82,6 +92,7 @@ pub fn Season.new(soil: Soil, roots: Roots, weather: Weather, today: time.Date? 
 
   claim if succeeds { follows_weather(result, weather) }
   claim if succeeds { follows_figures(result, soil, roots) }
+  claim if succeeds { aims_for(result, end_moisture) }
 
   first = weather.readings.first() else fail Problem.no_weather
   start_depth = roots.depth_on(first.date) else fail Problem.no_root_depth(first.date)
@@ -120,7 +131,7 @@ pub fn Season.new(soil: Soil, roots: Roots, weather: Weather, today: time.Date? 
     opening: share(soil.capacity(start_depth), soil.start_moisture),
     days,
     first_planned,
-    end_level: share(soil.capacity(reached), soil.end_moisture),
+    end_level: share(soil.capacity(reached), end_moisture),
   }
 }
 

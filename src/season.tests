@@ -26,8 +26,8 @@ test "the tank grows with the roots, from their depth on the first day of weathe
 }
 
 test "the end level is a share of the last day's capacity, rounded down" {
-  soil = Soil { ..loam, holds: 151, end_moisture: 33 }
-  expect Season(soil, growing_roots(), weather_on([3, 4])).end_level == 14.94
+  soil = Soil { ..loam, holds: 151 }
+  expect Season(soil, growing_roots(), weather_on([3, 4]), end_moisture: 33).end_level == 14.94
 }
 
 test "a season needs weather, and a root depth for its first day" {

@@ -1,5 +1,5 @@
-// How much water the soil holds down to a given root depth. Everything here rounds down to a
-// hundredth of a millimeter.
+// The grower's figures for the soil, and how much water it holds down to a given root depth.
+// Everything here rounds down to a hundredth of a millimeter.
 import ./water { Water }
 
 // These are whole numbers, so that a depth in meters such as 0.3, or a fraction such as 0.5, is
@@ -14,7 +14,6 @@ pub data Soil {
   start_moisture: Percent,
   deep_moisture: Percent,
   allowable_depletion: Percent,
-  end_moisture: Percent = 0,
 }
 
 pub fn Soil.capacity(self, depth: Depth) -> Water {

@@ -39,11 +39,11 @@ fn compare_with_model(soil: Soil, sample: Sample, run: Run) {
   flat_out = model_ledger(soil, sample, finish(sample, run, [], run.top()))
   shortfalls = column_of(flat_out, :short)
   expect column_of(rows, :short) == shortfalls
-  expect model_end_miss(soil, rows) == model_end_miss(soil, flat_out)
+  expect model_end_miss(sample, rows) == model_end_miss(sample, flat_out)
 
   summary = run_command(line)
   expect summary.stdout.lines().map(text => text.words().list().join(" "))
-    == model_summary(soil, sample, rows, first_planned)
+    == model_summary(sample, rows, first_planned)
   expect summary.exit_code == if shortfalls[first_planned..].sum() == 0 { 0 } else { 1 }
   expect daily.exit_code == summary.exit_code
 }
@@ -53,7 +53,7 @@ test "a whole season's ledger and report agree with the model" (
   sample: Sample,
   limit: Hundredths,
 ) with scenarios {
-  with_tool(() => compare_with_model(Soil { ..soil, end_moisture: 0 }, sample, Run { limit }))
+  with_tool(() => compare_with_model(soil, Sample { ..sample, end_moisture: 0 }, Run { limit }))
 }
 
 test "a replan's ledger and report agree with the model" (

@@ -56,9 +56,9 @@ pub fn model_ledger(soil: Soil, sample: Sample, irrigations: [Int]) -> List<List
   rows
 }
 
-pub fn model_end_miss(soil: Soil, rows: [List<Int>]) -> Int {
+pub fn model_end_miss(sample: Sample, rows: [List<Int>]) -> Int {
   last = rows[rows.size - 1]
-  max(last[Int(Column.capacity)] * soil.end_moisture / 100 - last[Int(Column.end)], 0)
+  max(last[Int(Column.capacity)] * sample.end_moisture / 100 - last[Int(Column.end)], 0)
 }
 
 // Carries on from `start` to the season's end, with `amount` on each day that's left open.
@@ -71,7 +71,7 @@ pub fn finish(sample: Sample, run: Run, start: [Int], amount: Int) -> List<Int> 
 // More water never makes any part of this worse, so equal totals mean that every part is equal.
 fn model_harm(soil: Soil, sample: Sample, irrigations: [Int]) -> Int {
   rows = model_ledger(soil, sample, irrigations)
-  column_of(rows, :short).sum() + model_end_miss(soil, rows)
+  column_of(rows, :short).sum() + model_end_miss(sample, rows)
 }
 
 // The irrigation for the day after `so_far`, found by trying amounts on the model.
@@ -109,7 +109,7 @@ fn model_horizon(soil: Soil, sample: Sample, irrigations: [Int], from: Int) -> I
     if rows[day][Int(Column.depletion)] == 0 { days = day + 1 }
   }
 
-  if model_end_miss(soil, rows) > 0 { days } else { rows.size }
+  if model_end_miss(sample, rows) > 0 { days } else { rows.size }
 }
 
 fn nonzero_days(sample: Sample, amounts: [Int], from: Int, to: Int) -> List<Text> {
@@ -122,12 +122,7 @@ fn nonzero_days(sample: Sample, amounts: [Int], from: Int, to: Int) -> List<Text
 }
 
 // The lines of the whole report, with single spaces.
-pub fn model_summary(
-  soil: Soil,
-  sample: Sample,
-  rows: [List<Int>],
-  first_planned: Int,
-) -> List<Text> {
+pub fn model_summary(sample: Sample, rows: [List<Int>], first_planned: Int) -> List<Text> {
   waterings = nonzero_days(sample, column_of(rows, :irrigation), first_planned, rows.size)
   shortfalls = nonzero_days(sample, column_of(rows, :short), first_planned, rows.size)
   past_waterings = nonzero_days(sample, column_of(rows, :irrigation), 0, first_planned)
@@ -148,7 +143,7 @@ pub fn model_summary(
     "{sample.date(first_planned)} to {sample.date(rows.size - 1)}: {watering}.",
     verdict,
   ]
-  miss = model_end_miss(soil, rows)
+  miss = model_end_miss(sample, rows)
   if miss > 0 {
     lines.push("The last day ends {decimal(miss)} mm below the end moisture.")
   }

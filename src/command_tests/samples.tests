@@ -1,7 +1,7 @@
 // Generated seasons, and the files and options that give them to the command. Amounts of water are
 // whole hundredths of a millimeter.
 import time
-import ../soil { Soil }
+import ../soil { Percent, Soil }
 import ./harness { Field }
 
 pub type Hundredths = Int where 0 <= it <= 1500
@@ -28,6 +28,7 @@ pub data Sample {
   planting_depth: Growth,
   root_steps: List<RootStep>,
   days: SampleDays,
+  end_moisture: Percent,
 } where root_steps.size <= 45
 
 // Days are counted from the first day of weather.
@@ -97,6 +98,6 @@ pub fn prepare(soil: Soil, sample: Sample, run: Run) -> Text {
   var options = "--max-irrigation {decimal(run.limit)}"
   if run.step is some(step) { options.add(" --irrigation-step {decimal(step)}") }
   if run.first_planned is some(day) { options.add(" --today {sample.date(day)}") }
-  if soil.end_moisture > 0 { options.add(" --end-moisture {soil.end_moisture}") }
+  if sample.end_moisture > 0 { options.add(" --end-moisture {sample.end_moisture}") }
   Field { soil, roots_csv }.prepare(weather, options)
 }

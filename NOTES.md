@@ -26,6 +26,5 @@ These are in the grower's words.
 - Files are UTF-8, with commas. Blank lines and spaces around a cell are ignored, and an empty cell is refused, not read as 0, except in `irrigation_mm`. A line of only spaces is blank, but a row of empty cells isn't.
 - In a quoted cell, a carriage return by itself counts as a line break.
 - Two columns can't have the same name, even if neither is used. Any number may have no name.
-- A root depth of 1.0 is read as 1 mm, though 0.3 and 1.2 are refused.
 - If an option is given twice, the last one counts.
 - Only the first mistake in the input is reported, and then no schedule is printed.

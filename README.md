@@ -1,9 +1,10 @@
 # rootzone
-Tells a grower when to irrigate and how much. It tracks the water within reach of a crop's growing roots, day by day, and waters before the soil gets too dry. If the equipment can't keep up, it names the days that fall short.
+rootzone is a terminal command that tells a grower when to irrigate and how much. You give it figures for your soil, the depth of the roots over the season, and each day's rain and crop use. It treats the soil that the roots reach as a tank, and schedules water before that gets too dry. If your equipment can't keep up, it names the days that fall short.
 
 ## Running it
-`stet build` writes the program to tmp/main.
+From the project's folder, build the program and run it on the sample files:
 
+    stet build
     tmp/main sample/roots.csv sample/weather.csv --soil-holds 130 --start-moisture 100 \
       --deep-moisture 70 --allowable-depletion 45 --max-irrigation 5
 
@@ -36,7 +37,37 @@ This sample has a hot spell that 5 mm a day can't match. The schedule starts ear
     - Drainage              5.43
     = Stored at the end    30.01
 
-Add `--daily` to get each day's water balance as CSV instead. The exit code is 0 if no day from today on falls short, 1 if any does, 2 for bad input and 3 if the output couldn't be written. If its reader goes away, as after `| head`, it ends quietly with 141. `--help` lists the options and exits with 0, or with the same 3 or 141.
+Add `--daily` to print the ledger instead of the report. That's a CSV table with each day's water balance.
+
+The exit code is 0 if no day from today on falls short, 1 if any does, 2 for bad input and 3 if the output couldn't be written. If its reader goes away, as after `| head`, it ends quietly with 141. `--help` lists the options and exits with 0, or with the same 3 or 141.
+
+## What you supply
+| Option | Meaning |
+|-|-|
+| `--soil-holds` | Millimeters of usable water that a meter of soil can hold, as a whole number from 1 to 1000 |
+| `--start-moisture` | How full the root zone is when the first day begins |
+| `--deep-moisture` | How full the soil below the roots is |
+| `--allowable-depletion` | The share that can be spent before the crop suffers |
+| `--max-irrigation` | The most millimeters that the equipment can put into the soil in a day. Use 0 for a rain-fed field |
+| `--irrigation-step` | Optional. The equipment can only be set to whole multiples of this many millimeters, or of 0.01 if it's left out. It can't be 0 |
+| `--today` | The first day that can still be planned, which has to be one of the weather's dates. Give it if the weather has `irrigation_mm`, and not otherwise. Without the two, the whole season is planned |
+| `--end-moisture` | Optional. How full the root zone should be when the last day ends, or 0 if it's left out. It never lowers the usual limit |
+
+The four shares are whole percentages of capacity, so write 50 and not 0.5. Water is in millimeters, with at most two decimals. No figure can be negative or above a billion.
+
+The two files are CSV, like those in sample/. Columns can be in any order, and others are ignored.
+- **Roots** has `date` and `root_depth_mm`, in whole millimeters. Dates advance and depths never shrink. Roots grow evenly between the dates, and stop after the last. The first date can't be later than the weather's.
+- **Weather** has `date`, `rain_mm` and `use_mm`, the crop's use. It has one row for every day of the season, in order. It may also have `irrigation_mm`, where a filled cell is exactly what that day gets, even if it drains or isn't whole steps:
+
+| `irrigation_mm` | Before today: the record | From today on |
+|-|-|-|
+| Empty | None was applied | Left to the schedule |
+| 0 | None was applied | A day off |
+| An amount | What was applied, which may exceed `--max-irrigation` | A booking, which is refused if it exceeds `--max-irrigation` |
+
+**`--today` and `irrigation_mm` go together.** The file can't show whether it holds a record or bookings, so each is refused without the other, even if every cell of the column is empty. To plan the whole season around bookings, give the weather's first day.
+
+**A quoted cell may hold commas or line breaks, but not both,** in either file and in the header too. Two stray quotes, such as ditto marks, make one cell of the rows between them, and this is how they're caught. It also refuses an honest note of two lines with a comma in it, so put that on one line.
 
 ## Replanning in mid-season
 Add an `irrigation_mm` column to the weather, and say which day is today. In sample/replan.csv, 20 mm was applied on 5 July, a fertilizer run of 3 mm is booked for the 9th, and the 10th and 11th are days off:
@@ -88,39 +119,20 @@ The schedule waters ahead of the days off, and gets as near to 80% as it can:
     - Drainage              0.00
     = Stored at the end    27.05
 
-The first lines and the tables "Irrigate on" and "Falls short on" cover today onward, and include bookings. "Irrigated on" and "Fell short on" cover the days before. An empty table is left out. The water balance and `--daily` cover every day. This run exits with 0, since its only short day is past, and a missed end moisture isn't a short day.
+The first lines and the tables "Irrigate on" and "Falls short on" cover today onward, and include bookings. "Irrigated on" and "Fell short on" cover the days before. An empty table is left out. The water balance and `--daily` cover every day. This run exits with 0, since its only short day is past, and a missed end moisture isn't a short day. `--daily` doesn't mention that miss.
 
-Next time, write in what you applied, bring the weather up to date and move `--today` on. Keep the earlier rows, since `--start-moisture` describes the first of them.
+Next time, write in what you applied, bring the weather up to date and move `--today` on. Keep the earlier rows.
 
-## What you supply
-| Option | Meaning |
-|-|-|
-| `--soil-holds` | Millimeters of usable water that a meter of soil can hold, as a whole number from 1 to 1000 |
-| `--start-moisture` | How full the root zone is when the first day begins |
-| `--deep-moisture` | How full the soil below the roots is |
-| `--allowable-depletion` | The share that can be spent before the crop suffers |
-| `--max-irrigation` | The most millimeters that the equipment can put into the soil in a day. Use 0 for a rain-fed field |
-| `--irrigation-step` | Optional. The equipment can only be set to whole multiples of this many millimeters, or of 0.01 if it's left out. It can't be 0 |
-| `--today` | The first day that can still be planned, which has to be one of the weather's dates. Give it if the weather has `irrigation_mm`, and not otherwise. Without the two, the whole season is planned |
-| `--end-moisture` | Optional. How full the root zone should be when the last day ends, or 0 if it's left out. It never lowers the usual limit |
-
-The four shares are whole percentages of capacity, so write 50 and not 0.5. Water is in millimeters, with at most two decimals. No figure can be negative or above a billion.
-
-The two files are CSV, like those in sample/. Columns can be in any order, and others are ignored.
-- **Roots** has `date` and `root_depth_mm`, in whole millimeters. Dates advance and depths never shrink. Roots grow evenly between the dates, and stop after the last. The first date can't be later than the weather's.
-- **Weather** has `date`, `rain_mm` and `use_mm`, the crop's use. It has one row for every day of the season, in order. It may also have `irrigation_mm`, where a filled cell is exactly what that day gets, even if it drains or isn't whole steps:
-
-| `irrigation_mm` | Before today: the record | From today on |
-|-|-|-|
-| Empty | None was applied | Left to the schedule |
-| 0 | None was applied | A day off |
-| An amount | What was applied, which may exceed `--max-irrigation` | A booking, which is refused if it exceeds `--max-irrigation` |
-
-**`--today` and `irrigation_mm` go together.** The file can't show whether it holds a record or bookings, so each is refused without the other, even if every cell of the column is empty. To plan the whole season around bookings, give the weather's first day.
-
-A misspelled `irrigation_mm` is ignored like any other column, and `--today` is then refused. If you leave out `--today` as well, your record and bookings are lost without a word.
-
-**A quoted cell may hold commas or line breaks, but not both,** in either file and in the header too. Two stray quotes, such as ditto marks, make one cell of the rows between them, and this is how they're caught. It also refuses an honest note of two lines with a comma in it, so put that on one line. If no comma falls between the two quotes, what's there is taken for a note, even if it was meant as a row, such as one written with semicolons.
+## Mistakes that the program can't see
+Each of these gives a report that looks normal, with no warning.
+- **Root dates in an earlier year** give full-grown roots from the first day, so the crop seems to have more water than it does.
+- **Root depths in whole meters** are read as millimeters, so 1.0 is 1 mm. Depths such as 0.3 and 1.2 are refused.
+- **A station's 999.9 for a missing reading** counts as rain, and fills the root zone. Look at the rain in the water balance.
+- **Deleting earlier rows of weather** resets the soil to `--start-moisture`, which always describes the first row.
+- **Pasting the ledger's `irrigation_mm` into the weather** turns each 0.00 from today on into a day off. Leave those cells empty.
+- **A misspelled `irrigation_mm`** is ignored like any other column. `--today` is then refused, but if you leave that out as well, your record and bookings are lost.
+- **A file that's cut short** is read as it stands, even if it ends inside its last number.
+- **Two stray quotes with no comma between them** make a note of whatever they enclose, even if it was meant as a row, such as one written with semicolons.
 
 ## How a day goes
 1. The roots grow, and the water in the soil that they reach joins the store.
@@ -145,46 +157,23 @@ A refill that falls between two steps goes to one of them:
 At 25 mm a day, the first sample asks for 16.99, 19.39 and 9.52 mm. With `--irrigation-step 5`, that becomes 15.00, 20.00 and 15.00.
 
 ## What's proved
-**From your figures to each day:**
-- Once an option has been read, it's used as the figure that it names. Once a row has been read, it's kept, in order and with its values, or the file is refused. Reading them is only tested.
-- Without `--today`, no day is read from weather whose header has `irrigation_mm`, so none is planned. Reading the header is only tested.
-- Root depth is known from the first root date on. It meets each given depth, lies on the straight line between them, stays at the last, and never shrinks.
-- The opening store, the end moisture, and each day's capacity, limit and newly reached soil, follow from that depth and the soil figures, rounded as above. Each day has the rain, use and irrigation that were given for it, and an empty cell before today is no irrigation.
-- Growing roots find only the water that the deep soil had, to within 0.02 mm over the whole season. That water and the opening store never add up to more than the root zone can hold.
-- A season is refused if it has no weather, no root depth for its first day, a `--today` that isn't one of its dates or a booking above `--max-irrigation`. It's only tested that every other season is accepted.
+You can rely on these rules for any figures that the program has read, if the weather comes true. "Other schedules" are those that your equipment could run, in your steps, and that keep your record and bookings.
+- **Your crop is watered in time.** No other schedule leaves any day less short, or misses the end moisture by less.
+- **Every short day is reported, and no other.** The report also lists every watering. It and the ledger have the schedule's own dates, waterings and shortfalls.
+- **No water is wasted.** No other schedule does as well with less, and no watering that the schedule chose could have waited.
+- **Your equipment can run the schedule.** Each watering that it chooses is whole steps, and no day from today on gets more than `--max-irrigation`.
+- **Your record and bookings are applied exactly,** and nothing is scheduled before today. Weather with `irrigation_mm` is never planned without `--today`.
+- **Water is never invented or lost.** Rain, irrigation, use, drainage and newly reached soil explain every change in storage, for each day and for the season. Each day ends between empty and full, and only a full root zone drains.
+- **The tank follows your figures.** Its capacity and limit come from the root depth and the soil, rounded as above. Growing roots find what the deep soil held, to within 0.02 mm over the season.
+- **Rounding stays within a step.** A chosen watering is less than a step from the unrounded refill, and less than a step drains that day. The last watering isn't split in two if one watering that day would do as well.
+- **Replanning doesn't change the plan by itself.** If you follow it, record it up to a later `--today` and change nothing else, every day's figures stay the same.
+- **The exit code matches the result.** With valid options, a run that finishes exits with 0, 1, 2 or 3 as described above, and prints no schedule if a file is refused.
 
-**The schedule,** for any weather that you give it, if that weather comes true. "Other schedules" are those for the same equipment, in the same steps, that keep your record and bookings.
-- Rain, irrigation, use, drainage and newly reached soil explain every change in storage exactly, for each day and in the season's totals.
-- Each day ends between empty and full. Only a full root zone drains, and the crop only goes without when it's empty.
-- A day's shortfall is exactly the extra water that would have saved it.
-- Your record and bookings are applied exactly, and nothing is added to them or scheduled before today.
-- No day from today on gets more than `--max-irrigation`.
-- Every watering that the schedule chooses is a whole number of your steps, and is less than a step from the unrounded refill. Less than a step drains on that day.
-- With a step of 0.01, no watering is rounded, and nothing drains on a day that the schedule chose to water.
-- No other schedule leaves any day less short, or misses the end moisture by less. So a day only falls short if none of them could have saved it.
-- No other schedule that does as well, on every day and at the end, uses less water.
-- No watering that the schedule chose could have waited. If you skip it, that day or a later one is shorter, or the end moisture is missed by more, whatever you do afterward.
-- Waterings aren't cut short and topped up later. Unless a watering is the most that the equipment can be set to, the schedule chooses no other until the root zone has been less than a step from full.
-- The last watering isn't split in two. If one watering that day, with your bookings, could do as well for the rest of the season, the schedule chooses no later one.
-- If you follow the plan, record it up to a later `--today` and change nothing else, every day's figures stay the same.
-
-**The output,** for a run that has valid options and finishes. These rules cover the figures, and turning them into text is only tested.
-- What's printed is the report on that schedule, or its ledger with `--daily`, and nothing else.
-- The report lists every watering, and every day that falls short and no other. They're in order, with their amounts, and split at today.
-- The figures for the headline are the numbers of waterings and short days from today on, and how far the last day ends below the end moisture.
-- The ledger has a row for each day, in order, with that day's date, irrigation and shortfall.
-- The water balance's lines add up by their signs, and so do the flows in each row of the ledger.
-- The exit code is 1 if any day from today on falls short and 0 if none does, unless the output couldn't be written. If a file is refused, it's 2 and nothing goes to standard output.
-
-If printing fails, even for the help, the exit code is 3. Help that was printed exits with 0. It's only tested that a full disk makes printing fail, and that a reader that goes away ends the program with 141.
-
-No index, sum or range check in the program's own code can fail.
+`stet prove` checks the proofs, and `stet prove --list-claims` gives the exact wording of these rules and of some smaller ones.
 
 ## What's only tested
-- **Reading the files:** that a good file is accepted and read to its end, that each value comes from its own column, that spaces change nothing, that a cell with both a comma and a line break is refused, and that stray quotes with a comma between them can't hide a row, whatever else is wrong with it.
-- **Reading the options:** that each is taken for the right one, that the step is 0.01 if it's left out, that a step of 0 is refused, and that `--today` is refused without the `irrigation_mm` column.
-- **Writing the text:** the headline's dates and sentences, the wording of refusals and of the help, the layout of the tables, and the ledger's CSV.
-- **The other printed figures:** that each line of the water balance, and each of the ledger's other columns, shows the figure that it names. That includes capacity, depletion and allowable depletion.
-- **Crashes outside the program's own code:** that its libraries never crash, and that there's enough memory. The program stops if the CSV library can't write a row, which is checked at run time.
+- **Reading the files and options is only tested.** That covers accepting good input, taking each value from the right column or option, ignoring spaces and catching stray quotes.
+- **Turning the results into text is only tested.** That covers the wording, the layout and the CSV, and whether each line of the water balance and each of the ledger's other columns shows the figure that it names.
+- **What lies outside the program's own code is only tested.** That covers its libraries, having enough memory, and noticing a full disk or a reader that goes away. The program stops if the CSV library can't write a row, which is checked at run time.
 
-The whole report and ledger are compared with a plain model on generated seasons, with and without a record, bookings, an end moisture and a step. The model finds each watering by trying amounts, and generated plans are also followed, recorded and rerun. The seasons have root dates from a day to three weeks apart, may begin after the first root date, and cross months, years and leap days. Small seasons are compared with every possible schedule. Generated files try notes, quotes, damaged rows, spaces and missing columns. The largest season, of 10,000 years, is run through the built program, also as a replan and with the largest step.
+`stet test --scripts` runs the tests. They compare the whole report and ledger with a plain model on generated seasons, and compare small seasons with every possible schedule. They also try damaged files, and run the largest season, of 10,000 years, through the built program.

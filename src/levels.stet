@@ -96,12 +96,13 @@ fn reserves(season: Season, daily_irrigation: Water) -> List<Water> {
 
   var levels = List.filled(season.days.size, Water(0)), needed: Millimeters = season.end_level
   for at, day in reverse season.days {
-    // `needed` is what the day that's worked out next has to leave, and the later days are done.
+    // `needed` is what the day that's worked out next has to leave.
     invariant if at > 0 {
       reserve(season, at - 1, daily_irrigation)
         == max(season.days[at - 1].safe_level(), min(needed, season.days[at - 1].capacity))
     }
 
+    // The later days are done.
     invariant every i in at..levels.size { levels[i] == reserve(season, i, daily_irrigation) }
 
     levels[at] = max(day.safe_level(), min(needed, day.capacity))
